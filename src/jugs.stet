@@ -17,6 +17,8 @@ pub type Levels = List<Int>
 // A jug is named by its position in the setup.
 pub type Move = fill(jug: Int) | empty(jug: Int) | pour(from: Int, to: Int)
 
+pub fn Setup.largest(self) -> Int { @sizes.max() else panic("a setup has at least two jugs") }
+
 // With a tap all the jugs start empty. Without one, the first holds all the water there is.
 pub fn Setup.start(self) -> Levels {
   claim result == first_levels(self)

@@ -1,0 +1,95 @@
+// Finds the targets that make a good riddle for some jugs, and rates them.
+import ./jugs { Move, Setup }
+import ./routine { Attempt }
+import ./search { Survey, is_answer }
+
+// A shorter answer is found by accident, and a longer one is a chore.
+const min_moves = 5
+const max_moves = 11
+
+pub type Kind = surprising | impossible
+
+pub type Answer = solved(Solution) | impossible(Reach)
+
+// The shortest solution, and the best that the obvious routine can do.
+pub data Solution { moves: List<Move>, obvious: Attempt }
+
+// What the jugs can measure. `by_amount` has the shortest solution, if there's one, for each amount
+// from nothing to the size of the largest jug.
+pub data Reach { by_amount: List<List<Move>?>, position_count: Int }
+
+pub type Riddle { pub readonly setup: Setup, pub readonly target: Int, pub readonly answer: Answer }
+  // The stated number of moves is the minimum.
+  claim if @answer is :solved(solution) { is_answer(@setup, @target, solution.moves) }
+  // The obvious routine takes at least twice as long.
+  claim if @answer is :solved(solution) { solution.obvious.move_count >= 2 * solution.moves.size }
+  // An impossible riddle has no solution, and is right about what can be measured instead.
+  claim if @answer is :impossible(reach) {
+    is_answer(@setup, @target, none) and is_right(@setup, reach)
+  }
+
+spec fn is_right(setup: Setup, reach: Reach) -> Bool {
+  (every size in setup.sizes { size < reach.by_amount.size })
+    and every amount, moves in reach.by_amount { is_answer(setup, amount, moves) }
+}
+
+// Returns every riddle of this kind that these jugs pose, smallest target first.
+pub fn all_for(setup: Setup, kind: Kind) -> List<Riddle> {
+  claim every riddle in result { riddle.setup == setup }
+
+  reach = reach_of(setup)
+  quickest = routine.quickest_by_amount(setup)
+  var riddles = List<Riddle>()
+  for target, shortest in reach.by_amount {
+    if target == 0 { continue }
+    match (kind, shortest) {
+      (:surprising, some(moves)) => {
+        obvious = quickest.get(target) else continue
+        if is_surprising(moves.size, obvious.move_count) {
+          riddles.push(Riddle { setup, target, answer: :solved(Solution { moves, obvious }) })
+        }
+      }
+      (:impossible, none) => riddles.push(Riddle { setup, target, answer: :impossible(reach) })
+      (:surprising, none) | (:impossible, some(_)) => {}
+    }
+  }
+
+  riddles
+}
+
+fn is_surprising(fewest_moves: Size, routine_moves: Int) -> Bool {
+  min_moves <= fewest_moves <= max_moves and routine_moves >= 2 * fewest_moves
+}
+
+fn reach_of(setup: Setup) -> Reach {
+  claim is_right(setup, result)
+
+  survey = Survey.of(setup)
+  Reach {
+    by_amount: List.filled_by(setup.largest() + 1, amount => survey.shortest(amount)),
+    position_count: survey.position_count(),
+  }
+}
+
+// Ranks riddles of the same kind. A solvable one is better the more moves it saves, and an
+// impossible one the more of the other amounts can be measured, since it then looks possible.
+pub fn Riddle.appeal(self) -> Int {
+  match @answer {
+    :solved(solution) => solution.obvious.move_count - solution.moves.size
+    :impossible(reach) => 100 * reach.amounts().size / @setup.largest()
+  }
+}
+
+// Returns the amounts of a liter or more that can be measured, smallest first.
+pub fn Reach.amounts(self) -> List<Int> {
+  claim every amount: Int {
+    result.has(amount) == (1 <= amount < @by_amount.size and @by_amount[amount] is not none)
+  }
+
+  var amounts = List<Int>()
+  for amount, moves in @by_amount {
+    if amount > 0 and moves is not none { amounts.push(amount) }
+  }
+
+  amounts
+}

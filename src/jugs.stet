@@ -19,6 +19,12 @@ pub type Move = fill(jug: Int) | empty(jug: Int) | pour(from: Int, to: Int)
 
 pub fn Setup.largest(self) -> Int { @sizes.max() else panic("a setup has at least two jugs") }
 
+pub fn Setup.common_factor(self) -> Int {
+  var factor = 0
+  for size in @sizes { factor = factor.gcd(size) }
+  factor
+}
+
 // With a tap all the jugs start empty. Without one, the first holds all the water there is.
 pub fn Setup.start(self) -> Levels {
   claim result == first_levels(self)

@@ -1,0 +1,95 @@
+// Puts a riddle and its answer into words, for both the printed text and the pictures.
+import ./jugs { Move, Setup }
+import ./riddle { Reach, Riddle, Solution }
+import ./routine { Attempt }
+
+pub const rules =
+  "Pour until one jug is empty or the other is full. Each fill, pour or emptying is one move."
+
+// It's worded the same whether or not there's a solution, so that it gives nothing away.
+pub fn question(riddle: Riddle) -> Text {
+  sizes = listed(riddle.setup.sizes.map(size => "{size}"))
+  "You have unmarked jugs that hold {sizes} liters. {situation(riddle.setup)} "
+    + "Get exactly {liters(riddle.target)} into one jug in as few moves as you can, "
+    + "or show that it can't be done."
+}
+
+fn situation(setup: Setup) -> Text {
+  no_tap = "The {setup.sizes[0]}-liter jug is full, and the others are empty. There's no tap"
+  match setup.conditions {
+    :tap_and_drain => "They start empty. You may fill them at a tap, and empty them down a drain."
+    :tap_only => "They start empty. You may fill them at a tap, but you mustn't waste a drop."
+    :drain_only => "{no_tap}, but you may empty a jug down a drain."
+    :sealed => "{no_tap}, and you mustn't waste a drop."
+  }
+}
+
+pub fn verdict(riddle: Riddle) -> Text {
+  match riddle.answer {
+    :solved(solution) => "It takes {solution.moves.size} moves, and no fewer will do."
+    :impossible(_) => "It can't be done."
+  }
+}
+
+pub fn explanation(riddle: Riddle) -> Text {
+  match riddle.answer {
+    :solved(solution) => routine_note(riddle.setup, solution.obvious)
+    :impossible(reach) =>
+      "{obstacle(riddle, reach)} The jugs can measure only {ranges(reach.amounts())} liters."
+  }
+}
+
+fn routine_note(setup: Setup, obvious: Attempt) -> Text {
+  routine = obvious.routine
+  source = if routine.source is some(jug) { "from {jug_name(setup, jug)}" } else { "at the tap" }
+  sink = if routine.sink is some(jug) { "into {jug_name(setup, jug)}" } else { "down the drain" }
+  "The obvious routine takes {obvious.move_count} moves at best: keep pouring "
+    + "{jug_name(setup, routine.scoop)} into {jug_name(setup, routine.receiver)}, "
+    + "refill the first {source} whenever it's empty, and pour the second {sink} whenever it's full."
+}
+
+fn obstacle(riddle: Riddle, reach: Reach) -> Text {
+  factor = riddle.setup.common_factor()
+  if riddle.target % factor != 0 {
+    return "Every jug's size is a multiple of {factor}, so every move leaves a multiple of "
+      + "{factor} in each jug, and {riddle.target} isn't one."
+  }
+
+  "Whatever you do, the water can only reach {reach.position_count.with_commas()} different sets "
+    + "of levels, and none of them has {liters(riddle.target)} in a jug."
+}
+
+pub fn instruction(setup: Setup, move: Move) -> Text {
+  match move {
+    :fill(jug) => "Fill the {setup.sizes[jug]}"
+    :empty(jug) => "Empty the {setup.sizes[jug]}"
+    :pour(from, to) => "Pour the {setup.sizes[from]} into the {setup.sizes[to]}"
+  }
+}
+
+pub fn liters(amount: Int) -> Text { amount.with_noun("liter", "liters") }
+
+fn jug_name(setup: Setup, jug: Int) -> Text { "the {setup.sizes[jug]}-liter jug" }
+
+// Writes rising numbers as "1 to 5, 7 and 8".
+fn ranges(numbers: [Int]) -> Text {
+  var parts = List<Text>(), first = 0
+  for at, number in numbers {
+    if numbers.get(at + 1) == number + 1 { continue }
+    run = numbers[first..at + 1]
+    if run.size > 2 {
+      parts.push("{run[0]} to {number}")
+    } else {
+      parts.append(run.map(n => "{n}"))
+    }
+
+    first = at + 1
+  }
+
+  listed(parts)
+}
+
+fn listed(items: [Text]) -> Text {
+  if items.size < 2 { return items.join("") }
+  "{items[..items.size - 1].join(", ")} and {items[items.size - 1]}"
+}

@@ -1,0 +1,41 @@
+// Gives each ISO 8601 week of a year its riddle.
+import random
+import time { Date }
+import ./chooser
+import ./riddle { Riddle }
+
+pub type Year = Int where 1 <= it <= 9999
+
+pub data Week { year: Year, number: Int, monday: Date, riddle: Riddle }
+
+// The same year and seed always give the same calendar.
+pub fn make(year: Year, seed: Int) -> List<Week> {
+  // No week's jugs are an earlier week's, scaled.
+  claim every later in 0..result.size {
+    every earlier in 0..later {
+      not chooser.are_scaled(result[earlier].riddle.setup, result[later].riddle.setup)
+    }
+  }
+
+  starts = mondays(year)
+  var rng = random.stream(seed, year)
+  riddles = chooser.choose(starts.size, edit rng)
+  List.filled_by(starts.size, at => Week {
+    year,
+    number: at + 1,
+    monday: starts[at],
+    riddle: riddles[at],
+  })
+}
+
+// January 4 is always in a year's first week, and December 28 in its last.
+fn mondays(year: Year) -> List<Date> {
+  first = Date { year, month: 1, day: 4 }.monday()
+  (_, week_count) = Date { year, month: 12, day: 28 }.iso_week()
+  List.filled_by(week_count, at => first.plus_days(7 * at) else panic("it's before the year's end"))
+}
+
+pub fn Week.heading(self) -> Text {
+  month = time.month_names[@monday.month - 1]
+  "Week {@number} of {@year}, from Monday, {month} {@monday.day}"
+}

@@ -3,8 +3,9 @@ import random { Rng }
 import ./jugs { Conditions, Setup }
 import ./riddle { Kind, Riddle }
 
-const smallest_jug = 2
-const largest_jug = 20
+// A 2-liter jug would win far too many weeks, just by making the routine crawl.
+const smallest_jug = 3
+const largest_jug = 24
 
 // Each riddle is the best from this many sets of jugs. With many more, every seed would end up with
 // the same few champions.

@@ -1,7 +1,8 @@
-// jugs YEAR [--seed N] [--week N] [--answers]
+// jugs YEAR [--seed N] [--week N] [--answers] [--out FOLDER]
 import cli
 import io
 import ./calendar { Week, Year }
+import ./card
 import ./printout
 
 // Makes a pouring riddle for every week of a year.
@@ -10,11 +11,12 @@ data Options {
   seed: Int = 0,      // another number gives another calendar
   week: WeekNumber?,  // make only this week's riddle
   answers: Bool,      // print each riddle's answer too
+  out: cli.File?,     // save the pictures in this folder
 }
 
 type WeekNumber = Int where 1 <= it <= 53
 
-Options is cli.Cli { year as "YEAR" }
+Options is cli.Cli { year as "YEAR", out as "-o --out FOLDER" }
 
 type NoSuchWeek { week_count: Int }
 
@@ -26,10 +28,24 @@ fn wanted_weeks(options: Options) -> List<Week> {
   [weeks[number - 1]]
 }
 
+fn save_pictures(weeks: [Week], folder: Path) {
+  io.make_folders(folder)
+  for week in weeks {
+    name = "{week.year.zero_pad(4)}-W{week.number.zero_pad(2)}"
+
+    // The same command makes them again, so they aren't worth waiting for the disk.
+    io.save("{folder}/{name}-riddle.svg", card.draw(week), durable: false)
+  }
+}
+
 fn main() -> u8 {
   options = cli.read<Options>("jugs") catch e { return cli.report(e) }
   weeks = wanted_weeks(options) catch e {
     return cli.report(cli.invalid("jugs", "{options.year} has only {e.week_count} weeks"))
+  }
+
+  if options.out is some(folder) {
+    save_pictures(weeks, folder.path()) catch e { return io.report(1, "jugs: {e}") }
   }
 
   io.with_stdout(add => add(printout.of(weeks, options.answers))) catch e {

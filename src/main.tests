@@ -1,5 +1,5 @@
 // These tests run the real main on a simulated machine.
-import server/scenarios { run_command }
+import server/scenarios { read_file, run_command, write_file }
 
 fn with_tool(scene: fn()) { scenarios.run(main, autostart: false, scene) }
 
@@ -33,5 +33,22 @@ test "a year or a week that doesn't exist is refused" with scenarios {
 
     run = run_command("2027 --week 53")
     expect run.exit_code == 2 and run.stderr.contains("2027 has only 52 weeks")
+  })
+}
+
+test "the pictures are saved under the year and the week" with scenarios {
+  with_tool(() => {
+    expect run_command("2027 --week 3 --out new/folder").exit_code == 0
+    expect read_file("new/folder/2027-W03-riddle.svg") is some(card) and card.contains("Week 3 of")
+    expect read_file("new/folder/2027-W04-riddle.svg") is none
+  })
+}
+
+test "a folder that can't be made is reported" with scenarios {
+  with_tool(() => {
+    write_file("taken", "a file")
+    run = run_command("2027 --out taken")
+    expect run.exit_code == 1 and run.stdout == "" and run.stderr.starts_with(`jugs: "taken"`)
+    expect read_file("taken") == "a file"
   })
 }

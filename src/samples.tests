@@ -1,4 +1,6 @@
 // Riddles with known answers, for the tests of the words and the pictures.
+import time { Date }
+import ./calendar { Week }
 import ./jugs { Conditions, Setup }
 import ./riddle { Kind, Riddle }
 
@@ -12,3 +14,15 @@ pub fn shortcut() -> Riddle { find([20, 11, 8], :drain_only, :surprising, 16) }
 pub fn near_miss() -> Riddle { find([12, 9, 7], :sealed, :impossible, 6) }
 
 pub fn all_even() -> Riddle { find([10, 6, 4], :tap_and_drain, :impossible, 1) }
+
+pub fn week_of(riddle: Riddle) -> Week {
+  Week { year: 2027, number: 1, monday: Date { year: 2027, month: 1, day: 4 }, riddle }
+}
+
+// Returns the height of the water in each jug that a picture draws, in order.
+pub fn water_heights(picture: Str) -> List<Int> {
+  picture.split_text(`class="water"`).list()[1..].map(element => {
+    (_, some(rest)) = element.cut_text(`height="`) else panic("water has a height")
+    rest.cut('"').0.to_int() else panic("a height is a whole number")
+  })
+}

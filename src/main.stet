@@ -3,6 +3,7 @@ import cli
 import io
 import ./calendar { Week, Year }
 import ./card
+import ./key
 import ./printout
 
 // Makes a pouring riddle for every week of a year.
@@ -35,6 +36,7 @@ fn save_pictures(weeks: [Week], folder: Path) {
 
     // The same command makes them again, so they aren't worth waiting for the disk.
     io.save("{folder}/{name}-riddle.svg", card.draw(week), durable: false)
+    io.save("{folder}/{name}-key.svg", key.draw(week), durable: false)
   }
 }
 

@@ -40,6 +40,7 @@ test "the pictures are saved under the year and the week" with scenarios {
   with_tool(() => {
     expect run_command("2027 --week 3 --out new/folder").exit_code == 0
     expect read_file("new/folder/2027-W03-riddle.svg") is some(card) and card.contains("Week 3 of")
+    expect read_file("new/folder/2027-W03-key.svg") is some(key) and key.contains("Key · Week 3 of")
     expect read_file("new/folder/2027-W04-riddle.svg") is none
   })
 }

@@ -1,6 +1,6 @@
 // Draws the jugs side by side. They're all equally wide, so a liter is the same height in each.
 import markup
-import ./jugs { Setup }
+import ./jugs { Move, Setup }
 import ./svg
 
 // The shelf's origin is below the middle of the row, on the line where the jugs stand.
@@ -23,6 +23,50 @@ pub fn jugs_with(setup: Setup, levels: [Int], wanted: Int? = none) -> List<Html>
 
   parts
 }
+
+// How far the picture of a move can rise above the tallest jug.
+pub const headroom = 44
+
+// Draws where the water went: from the tap, down the drain, or from one jug to another.
+pub fn flow(setup: Setup, move: Move) -> Html {
+  match move {
+    :fill(jug) => svg.shifted(center(setup, jug), rim(setup, jug), [tap, arrow_head(0, -2)])
+    :empty(jug) => svg.shifted(center(setup, jug), rim(setup, jug), [drain, arrow_head(22, -18)])
+    :pour(from, to) => arch(setup, from, to)
+  }
+}
+
+// The arrow goes straight up until it's clear of every jug that it has to pass.
+fn arch(setup: Setup, from: Int, to: Int) -> Html {
+  var top = 0
+  for jug in min(from, to)..=max(from, to) { top = min(top, rim(setup, jug) - 14) }
+  start = center(setup, from)
+  end = center(setup, to)
+  bend = if start < end { 18 } else { -18 }
+  """
+    <path d="M{start} {rim(setup, from) - 4} V{top} q0 -18 {bend} -18 H{end - bend} q{bend} 0 {bend} 18 V{rim(setup, to) - 10}" fill="none" stroke="{svg.deep_water}" stroke-width="2.5" stroke-linecap="round"/>
+    {arrow_head(end, rim(setup, to) - 2)}
+    """
+}
+
+// It points down, with its tip at x and y.
+fn arrow_head(x: Int, y: Int) -> Html {
+  "<path d='M{x} {y} l-6 -10 h12 z' fill='{svg.deep_water}'/>"
+}
+
+const tap: Html = """
+  <path d="M-22 -33 H-7 q7 0 7 7" fill="none" stroke="{svg.faint}" stroke-width="7"/>
+  <path d="M-12 -35 v-7 m-5 0 h10" fill="none" stroke="{svg.faint}" stroke-width="3" stroke-linecap="round"/>
+  <path d="M0 -23 V-10" stroke="{svg.deep_water}" stroke-width="2.5"/>
+  """
+
+const drain: Html = """
+  <path d="M-2 -4 V-28 a12 12 0 0 1 24 0" fill="none" stroke="{svg.deep_water}" stroke-width="2.5" stroke-linecap="round"/>
+  <ellipse cx="22" cy="-12" rx="11" ry="4" fill="{svg.faint}"/>
+  <path d="M17 -14 v4 m5 -5 v6 m5 -5 v4" stroke="{svg.paper}" stroke-width="1.5"/>
+  """
+
+fn rim(setup: Setup, jug: Int) -> Int { -height_of(setup, setup.sizes[jug]) }
 
 fn center(setup: Setup, jug: Int) -> Int {
   count = setup.sizes.size

@@ -2,7 +2,7 @@
 import markup
 import ./calendar { Week }
 import ./card
-import ./riddle { Riddle, Solution }
+import ./riddle { Reach, Riddle, Solution }
 import ./shelf
 import ./svg { Sheet }
 import ./wording
@@ -16,12 +16,19 @@ pub fn draw(week: Week) -> Text {
   var sheet = card.opening(week, "Key")
   sheet.write(wording.verdict(riddle), :strong)
   sheet.skip(gap)
-  if riddle.answer is :solved(solution) {
-    add_strip(edit sheet, riddle, solution)
-    add_race(edit sheet, solution)
+  match riddle.answer {
+    :solved(solution) => {
+      add_strip(edit sheet, riddle, solution)
+      add_race(edit sheet, solution)
+      sheet.write(wording.explanation(riddle), :body)
+    }
+    :impossible(reach) => {
+      sheet.write(wording.explanation(riddle), :body)
+      add_number_line(edit sheet, riddle, reach)
+      add_gallery(edit sheet, riddle, reach)
+    }
   }
 
-  sheet.write(wording.explanation(riddle), :body)
   sheet.finish()
 }
 
@@ -68,6 +75,61 @@ fn add_race(edit sheet: Sheet, solution: Solution) {
   }
 
   sheet.skip(gap)
+}
+
+// Every amount that fits in the largest jug: blue if it can be measured, and crossed out if not.
+fn add_number_line(edit sheet: Sheet, riddle: Riddle, reach: Reach) {
+  largest = riddle.setup.largest()
+  pitch = (svg.width - 2 * svg.margin) / largest
+  var marks = List<Html>()
+  for amount in 1..=largest {
+    mark = if reach.by_amount[amount] is not none {
+      reached_mark(amount)
+    } else {
+      missed_mark(amount, if amount == riddle.target { svg.red } else { svg.faint })
+    }
+
+    marks.push(svg.shifted(amount * pitch - pitch / 2, 32, mark))
+  }
+
+  marks.push(svg.text(riddle.target * pitch - pitch / 2, 66, "target", :caption, svg.red, :middle))
+  sheet.add(84, marks)
+}
+
+fn reached_mark(amount: Int) -> List<Html> {
+  [
+    "<circle class='reached' r='16' fill='{svg.water}'/>",
+    svg.text(0, 5, "{amount}", :caption, svg.ink, :middle),
+  ]
+}
+
+fn missed_mark(amount: Int, color: Str) -> List<Html> {
+  [
+    "<circle class='missed' r='15' fill='white' stroke='{color}' stroke-width='2'/>",
+    "<path d='M-11 11 L11 -11' stroke='{color}' stroke-width='2' opacity='0.5'/>",
+    svg.text(0, 5, "{amount}", :caption, color, :middle),
+  ]
+}
+
+// A panel for each amount that can be measured, with the levels that get there soonest.
+fn add_gallery(edit sheet: Sheet, riddle: Riddle, reach: Reach) {
+  var panels = List<Panel>()
+  for amount in reach.amounts() {
+    moves = reach.by_amount[amount] else panic("this amount can be measured")
+    levels = riddle.setup.replay(moves)[moves.size]
+    how_soon = if moves.is_empty() {
+      "at the start"
+    } else {
+      "in {moves.size.with_noun("move", "moves")}"
+    }
+
+    panels.push(Panel {
+      caption: "{wording.liters(amount)} {how_soon}",
+      scene: shelf.jugs_with(riddle.setup, levels, amount),
+    })
+  }
+
+  add_panels(edit sheet, panels, shelf.max_jug_height + gap)
 }
 
 // A row of jugs in a frame, under a caption.

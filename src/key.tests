@@ -17,3 +17,18 @@ test "the key compares the answer with the routine" {
   picture = draw(samples.week_of(samples.shortcut()))
   expect picture.contains(">6 moves<") and picture.contains(">17 moves<")
 }
+
+test "an impossible riddle's key marks each amount as reached or missed" {
+  picture = draw(samples.week_of(samples.all_even()))
+  marks = picture.split_text("<circle class='").list()[1..].map(mark => mark.starts_with("reached"))
+  expect marks == [false, true, false, true, false, true, false, true, false, true]
+  expect picture.contains("It can") and picture.contains(">target<")
+}
+
+test "an impossible riddle's key shows a jug with each amount that can be reached" {
+  picture = draw(samples.week_of(samples.near_miss()))
+  panels = samples.water_heights(picture).chunks(3).map(panel => panel.map(height => height / 12))
+  expect panels.size == 11
+  for at, amount in [1, 2, 3, 4, 5, 7, 8, 9, 10, 11, 12] { expect panels[at].has(amount) }
+  expect picture.contains(">3 liters in 1 move<") and picture.contains(">12 liters at the start<")
+}

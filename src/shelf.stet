@@ -5,7 +5,7 @@ import ./svg
 
 // The shelf's origin is below the middle of the row, on the line where the jugs stand.
 pub const max_jug_height = 144
-const half_jug_width = 16
+const row_width = 200
 
 // The jugs that hold the `wanted` amount are picked out in gold.
 pub fn jugs_with(setup: Setup, levels: [Int], wanted: Int? = none) -> List<Html> {
@@ -14,8 +14,8 @@ pub fn jugs_with(setup: Setup, levels: [Int], wanted: Int? = none) -> List<Html>
     is_wanted = wanted == level
     color = if is_wanted { svg.gold } else { svg.water }
     parts.push(svg.shifted(center(setup, jug), 0, [
-      water(height_of(setup, level), color),
-      glass(height_of(setup, setup.sizes[jug])),
+      water(half_width(setup), height_of(setup, level), color),
+      glass(half_width(setup), height_of(setup, setup.sizes[jug])),
       svg.text(0, 21, "{level}", :strong, if level == 0 { svg.faint } else { svg.ink }, :middle),
       svg.text(0, 36, "of {setup.sizes[jug]}", :small, svg.faint, :middle),
     ]))
@@ -30,8 +30,8 @@ pub const headroom = 44
 // Draws where the water went: from the tap, down the drain, or from one jug to another.
 pub fn flow(setup: Setup, move: Move) -> Html {
   match move {
-    :fill(jug) => svg.shifted(center(setup, jug), rim(setup, jug), [tap, arrow_head(0, -2)])
-    :empty(jug) => svg.shifted(center(setup, jug), rim(setup, jug), [drain, arrow_head(22, -18)])
+    :fill(jug) => svg.shifted(center(setup, jug), rim(setup, jug), [tap()])
+    :empty(jug) => svg.shifted(center(setup, jug), rim(setup, jug), [drain()])
     :pour(from, to) => arch(setup, from, to)
   }
 }
@@ -54,25 +54,34 @@ fn arrow_head(x: Int, y: Int) -> Html {
   "<path d='M{x} {y} l-6 -10 h12 z' fill='{svg.deep_water}'/>"
 }
 
-const tap: Html = """
-  <path d="M-22 -33 H-7 q7 0 7 7" fill="none" stroke="{svg.faint}" stroke-width="7"/>
-  <path d="M-12 -35 v-7 m-5 0 h10" fill="none" stroke="{svg.faint}" stroke-width="3" stroke-linecap="round"/>
-  <path d="M0 -23 V-10" stroke="{svg.deep_water}" stroke-width="2.5"/>
+// A running tap, just above the origin.
+pub fn tap() -> Html {
   """
+    <path d="M-22 -33 H-7 q7 0 7 7" fill="none" stroke="{svg.faint}" stroke-width="7"/>
+    <path d="M-12 -35 v-7 m-5 0 h10" fill="none" stroke="{svg.faint}" stroke-width="3" stroke-linecap="round"/>
+    <path d="M0 -23 V-10" stroke="{svg.deep_water}" stroke-width="2.5"/>
+    {arrow_head(0, -2)}
+    """
+}
 
-const drain: Html = """
-  <path d="M-2 -4 V-28 a12 12 0 0 1 24 0" fill="none" stroke="{svg.deep_water}" stroke-width="2.5" stroke-linecap="round"/>
-  <ellipse cx="22" cy="-12" rx="11" ry="4" fill="{svg.faint}"/>
-  <path d="M17 -14 v4 m5 -5 v6 m5 -5 v4" stroke="{svg.paper}" stroke-width="1.5"/>
+// Water that leaves the origin for a drain on its right.
+pub fn drain() -> Html {
   """
+    <path d="M-2 -4 V-28 a12 12 0 0 1 24 0" fill="none" stroke="{svg.deep_water}" stroke-width="2.5" stroke-linecap="round"/>
+    <ellipse cx="22" cy="-12" rx="11" ry="4" fill="{svg.faint}"/>
+    <path d="M17 -14 v4 m5 -5 v6 m5 -5 v4" stroke="{svg.paper}" stroke-width="1.5"/>
+    {arrow_head(22, -18)}
+    """
+}
 
 fn rim(setup: Setup, jug: Int) -> Int { -height_of(setup, setup.sizes[jug]) }
 
-fn center(setup: Setup, jug: Int) -> Int {
-  count = setup.sizes.size
-  half_pitch = 100 / count
-  (2 * jug + 1 - count) * half_pitch
-}
+fn center(setup: Setup, jug: Int) -> Int { (2 * jug + 1 - setup.sizes.size) * half_pitch(setup) }
+
+fn half_pitch(setup: Setup) -> Int { row_width / 2 / setup.sizes.size }
+
+// This leaves room between the jugs for a handle and a lip.
+fn half_width(setup: Setup) -> Int { half_pitch(setup) - 10 }
 
 // A liter is a whole number of pixels, so that rounding can't make two equal amounts look unequal.
 fn height_of(setup: Setup, liters: Int) -> Int {
@@ -81,15 +90,14 @@ fn height_of(setup: Setup, liters: Int) -> Int {
   liters * (max_jug_height / setup.largest())
 }
 
-fn water(height: Int, color: Str) -> Html {
+fn water(side: Int, height: Int, color: Str) -> Html {
   """
-    <rect class="water" x="{-half_jug_width}" y="{-height}" width="{2 * half_jug_width}" height="{height}" fill="{color}"/>
+    <rect class="water" x="{-side}" y="{-height}" width="{2 * side}" height="{height}" fill="{color}"/>
     """
 }
 
 // An open vessel, with a lip on its left and a handle on its right.
-fn glass(height: Int) -> Html {
-  side = half_jug_width
+fn glass(side: Int, height: Int) -> Html {
   grip = min(height * 3 / 5, 40)
   """
     <path d="M{-side - 5} {-height - 5} l5 5 V-3 q0 3 3 3 H{side - 3} q3 0 3 -3 V{-height - 3} m0 6 c13 -2 13 {grip} 0 {grip}" fill="none" stroke="{svg.ink}" stroke-width="2.2" stroke-linecap="round" stroke-linejoin="round"/>

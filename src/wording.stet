@@ -4,7 +4,8 @@ import ./riddle { Reach, Riddle, Solution }
 import ./routine { Attempt }
 
 pub const rules =
-  "Pour until one jug is empty or the other is full. Each fill, pour or emptying is one move."
+  "A move is one pour, which stops only when one jug is empty or the other is full. "
+    + "Where it's allowed, filling a jug to the brim or emptying it completely is one move too."
 
 // It's worded the same whether or not there's a solution, so that it gives nothing away.
 pub fn question(riddle: Riddle) -> Text {

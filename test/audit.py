@@ -1,0 +1,173 @@
+#!/usr/bin/env python3
+"""Solves the calendars that $PROGRAM makes, from their printed words alone, and checks each answer
+and picture. The arguments, if any, are pairs of a year and a seed."""
+import datetime
+import itertools
+import math
+import os
+import re
+import subprocess
+import sys
+import xml.etree.ElementTree as ElementTree
+
+SVG = "{http://www.w3.org/2000/svg}"
+OUTSIDE = None  # Water comes from here through the tap, and goes here down the drain.
+
+
+def numbers(text):
+    return [int(digits) for digits in re.findall(r"\d+", text)]
+
+
+def between(text, before, after):
+    return text.split(before, 1)[1].split(after, 1)[0]
+
+
+class Riddle:
+    def __init__(self, question):
+        self.sizes = numbers(between(question, "that hold", "liters"))
+        [self.target] = numbers(between(question, "Get exactly", "liter"))
+        has_tap = "no tap" not in question
+        may_waste = "mustn't waste" not in question
+        self.start = tuple(size if f"The {size}-liter jug is full" in question else 0
+                           for size in self.sizes)
+        jugs = list(range(len(self.sizes)))
+        self.moves = [(source, sink)
+                      for source in jugs + [OUTSIDE] * has_tap
+                      for sink in jugs + [OUTSIDE] * may_waste if source != sink]
+
+    def pour(self, levels, source, sink):
+        """Moves the water a liter at a time, until it has to stop."""
+        assert (source, sink) in self.moves
+        levels = list(levels)
+        while ((source is OUTSIDE or levels[source] > 0)
+               and (sink is OUTSIDE or levels[sink] < self.sizes[sink])):
+            if source is not OUTSIDE:
+                levels[source] -= 1
+            if sink is not OUTSIDE:
+                levels[sink] += 1
+        return tuple(levels)
+
+    def explore(self):
+        """Returns the fewest moves for each amount, and all the levels that can be reached."""
+        fewest, seen, latest = {}, set(), {self.start}
+        for count in itertools.count():
+            if not latest:
+                return fewest, seen
+            seen |= latest
+            for amount in itertools.chain(*latest):
+                fewest.setdefault(amount, count)
+            latest = {self.pour(levels, *move) for levels in latest for move in self.moves} - seen
+
+    def routine_length(self, scoop, receiver, source, sink):
+        levels, seen = self.start, set()
+        while self.target not in levels:
+            if levels in seen:
+                return math.inf
+            seen.add(levels)
+            if levels[receiver] == self.sizes[receiver]:
+                levels = self.pour(levels, receiver, sink)
+            elif levels[scoop] == 0:
+                levels = self.pour(levels, source, scoop)
+            else:
+                levels = self.pour(levels, scoop, receiver)
+        return len(seen)
+
+    def best_routine_length(self):
+        return min(self.routine_length(scoop, receiver, source, sink)
+                   for scoop, receiver in itertools.permutations(range(len(self.sizes)), 2)
+                   for source, filled in self.moves if filled == scoop and source != receiver
+                   for cleared, sink in self.moves if cleared == receiver and sink != scoop)
+
+    def jug(self, words):
+        return self.sizes.index(numbers(words)[0]) if numbers(words) else OUTSIDE
+
+    def move(self, words):
+        jugs = [self.sizes.index(size) for size in numbers(words)]
+        if words.startswith("Fill"):
+            return OUTSIDE, jugs[0]
+        return (jugs[0], OUTSIDE) if words.startswith("Empty") else tuple(jugs)
+
+
+def read_picture(path, riddle):
+    """Returns the levels in each panel, going by the water's height, and the picture's texts."""
+    root = ElementTree.parse(path).getroot()
+    liter = 144 // max(riddle.sizes)
+    levels = [int(rect.get("height")) / liter
+              for rect in root.iter(SVG + "rect") if rect.get("class") == "water"]
+    count = len(riddle.sizes)
+    panels = [tuple(levels[at:at + count]) for at in range(0, len(levels), count)]
+    return panels, [text.text for text in root.iter(SVG + "text")]
+
+
+def check_solution(riddle, answer, table, panels, texts):
+    fewest, _ = riddle.explore()
+    stated, routine_length = numbers(answer)[:2]
+    history = [riddle.start]
+    for row in table.splitlines()[2:]:
+        step, words, *levels = re.split(r" {2,}", row.strip())
+        history.append(riddle.pour(history[-1], *riddle.move(words)))
+        assert history[-1] == tuple(map(int, levels))
+        assert f"{step} {words}" in texts
+    assert riddle.target in history[-1]
+    assert stated == len(history) - 1 == fewest[riddle.target]
+    assert panels == history
+
+    parts = re.search(r"pouring (.*?) into (.*?), refill (.*?) whenever .* second (.*)", answer)
+    assert routine_length == riddle.routine_length(*map(riddle.jug, parts.groups()))
+    assert routine_length == riddle.best_routine_length() >= 2 * stated
+
+
+def check_impossible(riddle, answer, panels, texts):
+    fewest, reachable = riddle.explore()
+    assert riddle.target not in fewest
+    listed = []
+    for low, high in re.findall(r"(\d+)(?: to (\d+))?", between(answer, "measure only", "liters")):
+        listed += range(int(low), int(high or low) + 1)
+    assert listed == sorted(set(fewest) - {0})
+
+    if "multiple of" in answer:
+        factor = numbers(answer)[0]
+        assert riddle.target % factor and not any(size % factor for size in riddle.sizes)
+    else:
+        assert numbers(answer.replace(",", ""))[0] == len(reachable)
+
+    captions = [text for text in texts if re.fullmatch(r"\d+ liters? (in \d+ \w+|at the start)", text)]
+    assert len(panels) == len(captions) == len(listed)
+    for amount, panel, caption in zip(listed, panels, captions):
+        assert amount in panel and panel in reachable
+        assert (numbers(caption) + [0])[:2] == [amount, fewest[amount]]
+
+
+def check_calendar(year, seed):
+    command = [os.environ["PROGRAM"], str(year), f"--seed={seed}", "--answers", "--out", "pictures"]
+    weeks = subprocess.check_output(command, text=True).split("\nWeek ")[1:]
+    assert len(weeks) == datetime.date(year, 12, 28).isocalendar()[1]
+
+    shapes, impossible_count = set(), 0
+    for number, week in enumerate(weeks, 1):
+        print(f"checking week {number} of {year}, with seed {seed}")
+        question, answer, *table = week.split("\n\n")
+        question, answer = " ".join(question.split()), " ".join(answer.split())
+        monday = datetime.date.fromisocalendar(year, number, 1)
+        assert question.startswith(f"{number} of {year}, from Monday, {monday:%B} {monday.day} ")
+        riddle = Riddle(question)
+        shapes.add(tuple(sorted(size // math.gcd(*riddle.sizes) for size in riddle.sizes)))
+
+        name = f"pictures/{year:04}-W{number:02}"
+        assert read_picture(f"{name}-riddle.svg", riddle)[0] == [riddle.start]
+        panels, texts = read_picture(f"{name}-key.svg", riddle)
+        verdict, explanation = answer.split(". ", 1)
+        assert f"{verdict}." in texts and explanation in " ".join(texts)
+        if answer.startswith("It can't be done."):
+            impossible_count += 1
+            check_impossible(riddle, answer, panels, texts)
+        else:
+            check_solution(riddle, answer, table[0], panels, texts)
+
+    assert len(shapes) == len(weeks)
+    assert impossible_count == 4
+
+
+arguments = [int(word) for word in sys.argv[1:]] or [2026, 0, 2027, 0, 1, -2**63, 9999, 2**63 - 1]
+for year, seed in zip(arguments[::2], arguments[1::2]):
+    check_calendar(year, seed)

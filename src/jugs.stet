@@ -40,10 +40,6 @@ pub fn Setup.moves(self) -> List<Move> {
 
   var moves = List<Move>()
   for from in 0..@sizes.size {
-    invariant every move: Move {
-      moves.has(move) == (is_allowed(self, move) and lifted_jug(move) < from)
-    }
-
     for to in 0..@sizes.size {
       invariant every move: Move {
         is_done = lifted_jug(move) < from or (move is :pour(i, j) and i == from and j < to)

@@ -8,9 +8,9 @@ import os
 import re
 import subprocess
 import sys
-import xml.etree.ElementTree as ElementTree
 
-SVG = "{http://www.w3.org/2000/svg}"
+import pictures
+
 OUTSIDE = None  # Water comes from here through the tap, and goes here down the drain.
 
 
@@ -88,36 +88,39 @@ class Riddle:
         return (jugs[0], OUTSIDE) if words.startswith("Empty") else tuple(jugs)
 
 
-def read_picture(path, riddle):
-    """Returns the levels in each panel, going by the water's height, and the picture's texts."""
-    root = ElementTree.parse(path).getroot()
-    liter = 144 // max(riddle.sizes)
-    levels = [int(rect.get("height")) / liter
-              for rect in root.iter(SVG + "rect") if rect.get("class") == "water"]
-    count = len(riddle.sizes)
-    panels = [tuple(levels[at:at + count]) for at in range(0, len(levels), count)]
-    return panels, [text.text for text in root.iter(SVG + "text")]
+def levels_in(scene, riddle, wanted=None):
+    """Returns the levels that are drawn, and checks that the outlines, the labels and the colors
+    agree with them."""
+    jugs = scene.jugs(max(riddle.sizes))
+    assert [jug.size for jug in jugs] == riddle.sizes
+    for jug in jugs:
+        assert jug.labels == [f"{jug.level:g}", f"of {jug.size:g}"]
+        assert jug.color == (pictures.GOLD if jug.level == wanted else pictures.BLUE)
+    return tuple(jug.level for jug in jugs)
 
 
-def check_solution(riddle, answer, table, panels, texts):
+def check_solution(riddle, answer, table, key):
     fewest, _ = riddle.explore()
     stated, routine_length = numbers(answer)[:2]
-    history = [riddle.start]
+    history, captions = [riddle.start], ["Start"]
     for row in table.splitlines()[2:]:
         step, words, *levels = re.split(r" {2,}", row.strip())
         history.append(riddle.pour(history[-1], *riddle.move(words)))
         assert history[-1] == tuple(map(int, levels))
-        assert f"{step} {words}" in texts
+        captions.append(f"{step} {words}")
     assert riddle.target in history[-1]
     assert stated == len(history) - 1 == fewest[riddle.target]
-    assert panels == history
+
+    panels = key.panels()
+    assert [levels_in(panel, riddle, riddle.target) for panel in panels] == history
+    assert [panel.texts()[0] for panel in panels] == captions
 
     parts = re.search(r"pouring (.*?) into (.*?), refill (.*?) whenever .* second (.*)", answer)
     assert routine_length == riddle.routine_length(*map(riddle.jug, parts.groups()))
     assert routine_length == riddle.best_routine_length() >= 2 * stated
 
 
-def check_impossible(riddle, answer, panels, texts):
+def check_impossible(riddle, answer, key):
     fewest, reachable = riddle.explore()
     assert riddle.target not in fewest
     listed = []
@@ -131,10 +134,12 @@ def check_impossible(riddle, answer, panels, texts):
     else:
         assert numbers(answer.replace(",", ""))[0] == len(reachable)
 
-    captions = [text for text in texts if re.fullmatch(r"\d+ liters? (in \d+ \w+|at the start)", text)]
-    assert len(panels) == len(captions) == len(listed)
-    for amount, panel, caption in zip(listed, panels, captions):
-        assert amount in panel and panel in reachable
+    panels = key.panels()
+    assert len(panels) == len(listed)
+    for amount, panel in zip(listed, panels):
+        levels, caption = levels_in(panel, riddle, amount), panel.texts()[0]
+        assert amount in levels and levels in reachable
+        assert re.fullmatch(r"\d+ liters? (in \d+ \w+|at the start)", caption)
         assert (numbers(caption) + [0])[:2] == [amount, fewest[amount]]
 
 
@@ -154,15 +159,15 @@ def check_calendar(year, seed):
         shapes.add(tuple(sorted(size // math.gcd(*riddle.sizes) for size in riddle.sizes)))
 
         name = f"pictures/{year:04}-W{number:02}"
-        assert read_picture(f"{name}-riddle.svg", riddle)[0] == [riddle.start]
-        panels, texts = read_picture(f"{name}-key.svg", riddle)
+        card, key = pictures.read(f"{name}-riddle.svg"), pictures.read(f"{name}-key.svg")
+        assert levels_in(card, riddle) == riddle.start
         verdict, explanation = answer.split(". ", 1)
-        assert f"{verdict}." in texts and explanation in " ".join(texts)
+        assert f"{verdict}." in key.texts() and explanation in " ".join(key.texts())
         if answer.startswith("It can't be done."):
             impossible_count += 1
-            check_impossible(riddle, answer, panels, texts)
+            check_impossible(riddle, answer, key)
         else:
-            check_solution(riddle, answer, table[0], panels, texts)
+            check_solution(riddle, answer, table[0], key)
 
     assert len(shapes) == len(weeks)
     assert impossible_count == 4

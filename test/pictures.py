@@ -1,0 +1,113 @@
+"""Reads an SVG picture for audit.py as a person would: by where each shape ends up on the page, and
+not by its place in the file."""
+import re
+import xml.etree.ElementTree as ElementTree
+from collections import namedtuple
+
+INK, BLUE, GOLD = "#24323f", "#62b6e2", "#f4b73f"
+
+Point = namedtuple("Point", "x y")
+Jug = namedtuple("Jug", "left right rim floor size level color labels")
+
+
+def corners(path):
+    """Returns the point that each of a path's commands ends at."""
+    x, y, points = 0, 0, []
+    for command, arguments in re.findall(r"([A-Za-z])([^A-Za-z]*)", path):
+        if command == "z":
+            continue
+        values = [float(word) for word in arguments.split()]
+        from_x, from_y = (x, y) if command.islower() else (0, 0)
+        if command in "Hh":
+            x = from_x + values[0]
+        elif command in "Vv":
+            y = from_y + values[0]
+        else:
+            x, y = from_x + values[-2], from_y + values[-1]
+        points.append((x, y))
+    return points
+
+
+class Shape:
+    def __init__(self, element, origin, zoom):
+        self.tag, self.text, self.get = element.tag.split("}")[1], element.text, element.get
+        self.zoom = zoom
+        x = float(self.get("x") or self.get("cx") or 0)
+        y = float(self.get("y") or self.get("cy") or 0)
+        if self.tag == "path":
+            points = corners(self.get("d"))
+        elif self.tag == "rect":
+            points = [(x, y), (x + float(self.get("width")), y + float(self.get("height")))]
+        else:
+            points = [(x, y)]
+        self.points = [Point(origin.x + zoom * x, origin.y + zoom * y) for x, y in points]
+        self.x, self.y = self.points[0]
+
+    def encloses(self, other):
+        low, high = self.points
+        return all(low.x <= x <= high.x and low.y <= y <= high.y for x, y in other.points)
+
+
+def shapes_in(group, origin=Point(0, 0), zoom=1):
+    for element in group:
+        if element.tag.endswith("}g"):
+            transform = re.fullmatch(r"(?:translate\((\S+) (\S+)\))? ?(?:scale\((\S+)\))?",
+                                     element.get("transform"))
+            x, y, scale = (float(value or 0) for value in transform.groups())
+            inner_origin = Point(origin.x + zoom * x, origin.y + zoom * y)
+            yield from shapes_in(element, inner_origin, zoom * (scale or 1))
+        elif not element.tag.endswith("}title"):
+            yield Shape(element, origin, zoom)
+
+
+def read(path):
+    root = ElementTree.parse(path).getroot()
+    paper, *shapes = shapes_in(root)
+    assert paper.points == [(0, 0), (int(root.get("width")), int(root.get("height")))]
+    assert root.get("viewBox") == f"0 0 {root.get('width')} {root.get('height')}"
+    assert all(paper.encloses(shape) for shape in shapes)
+    return Scene(sorted(shapes, key=lambda shape: (shape.y, shape.x)))
+
+
+class Scene:
+    """A picture or a part of one, with its shapes in reading order."""
+
+    def __init__(self, shapes):
+        self.shapes = shapes
+
+    def find(self, tag, **attributes):
+        return [shape for shape in self.shapes if shape.tag == tag
+                and all(shape.get(name) == value for name, value in attributes.items())]
+
+    def texts(self):
+        return [shape.text for shape in self.find("text")]
+
+    def panels(self):
+        panels = [Scene([shape for shape in self.shapes if frame.encloses(shape)])
+                  for frame in self.find("rect", fill="white")]
+        assert sum(len(panel.waters()) for panel in panels) == len(self.waters())
+        return panels
+
+    def waters(self):
+        return [rect for rect in self.find("rect") if rect.get("class") == "water"]
+
+    def jugs(self, largest):
+        """Returns the jugs from left to right, with the liters that each one's heights stand for."""
+        outlines = sorted(self.find("path", stroke=INK), key=lambda shape: shape.x)
+        waters = sorted(self.waters(), key=lambda shape: shape.x)
+        assert len(outlines) == len(waters)
+        jugs = []
+        for outline, water in zip(outlines, waters):
+            _lip, (left, rim), _, (_, floor), _, _, (right, right_rim), *_handle = outline.points
+            assert 0 <= rim - right_rim <= 3 * outline.zoom
+            assert water.x == left and water.points[1] == (right, floor)
+            liter = 144 // largest * outline.zoom
+            labels = [label.text for label in self.find("text")
+                      if label.x == (left + right) / 2 and floor < label.y < floor + 40 * label.zoom]
+            jugs.append(Jug(left, right, rim, floor, (floor - rim) / liter, (floor - water.y) / liter,
+                            water.get("fill"), labels))
+
+        # Heights can only be compared if the jugs are equally wide, and stand side by side.
+        assert len({(jug.right - jug.left, jug.floor) for jug in jugs}) == 1
+        assert all(jug.right < neighbor.left for jug, neighbor in zip(jugs, jugs[1:]))
+        return jugs

@@ -10,8 +10,7 @@ import subprocess
 import sys
 
 import pictures
-
-OUTSIDE = None  # Water comes from here through the tap, and goes here down the drain.
+from pictures import OUTSIDE
 
 
 def numbers(text):
@@ -102,10 +101,11 @@ def levels_in(scene, riddle, wanted=None):
 def check_solution(riddle, answer, table, key):
     fewest, _ = riddle.explore()
     stated, routine_length = numbers(answer)[:2]
-    history, captions = [riddle.start], ["Start"]
+    history, captions, moves = [riddle.start], ["Start"], [None]
     for row in table.splitlines()[2:]:
         step, words, *levels = re.split(r" {2,}", row.strip())
-        history.append(riddle.pour(history[-1], *riddle.move(words)))
+        moves.append(riddle.move(words))
+        history.append(riddle.pour(history[-1], *moves[-1]))
         assert history[-1] == tuple(map(int, levels))
         captions.append(f"{step} {words}")
     assert riddle.target in history[-1]
@@ -114,6 +114,7 @@ def check_solution(riddle, answer, table, key):
     panels = key.panels()
     assert [levels_in(panel, riddle, riddle.target) for panel in panels] == history
     assert [panel.texts()[0] for panel in panels] == captions
+    assert [panel.flow(max(riddle.sizes)) for panel in panels] == moves
 
     parts = re.search(r"pouring (.*?) into (.*?), refill (.*?) whenever .* second (.*)", answer)
     assert routine_length == riddle.routine_length(*map(riddle.jug, parts.groups()))

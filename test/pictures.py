@@ -1,10 +1,12 @@
 """Reads an SVG picture for audit.py as a person would: by where each shape ends up on the page, and
 not by its place in the file."""
+import math
 import re
 import xml.etree.ElementTree as ElementTree
 from collections import namedtuple
 
-INK, BLUE, GOLD = "#24323f", "#62b6e2", "#f4b73f"
+INK, GRAY, BLUE, DEEP_BLUE, GOLD = "#24323f", "#6b7680", "#62b6e2", "#17638f", "#f4b73f"
+OUTSIDE = None  # Water comes from here through the tap, and goes here down the drain.
 
 Point = namedtuple("Point", "x y")
 Jug = namedtuple("Jug", "left right rim floor size level color labels")
@@ -111,3 +113,32 @@ class Scene:
         assert len({(jug.right - jug.left, jug.floor) for jug in jugs}) == 1
         assert all(jug.right < neighbor.left for jug, neighbor in zip(jugs, jugs[1:]))
         return jugs
+
+    def flow(self, largest):
+        """Returns where the arrow takes water from and where to, or None if there's no arrow."""
+        streams, heads = self.find("path", stroke=DEEP_BLUE), self.find("path", fill=DEEP_BLUE)
+        if not streams and not heads:
+            return None
+        [stream], [head] = streams, heads
+        start, end = stream.points[0], stream.points[-1]
+        tip, *base = head.points
+        assert end.x == tip.x and all(corner.y <= end.y < tip.y for corner in base)
+
+        # The stream never doubles back, and never runs through a jug.
+        jugs = self.jugs(largest)
+        across = [point.x for point in stream.points]
+        assert across in (sorted(across), sorted(across, reverse=True))
+        for a, b in zip(stream.points, stream.points[1:]):
+            assert all(max(a.y, b.y) < jug.rim for jug in jugs
+                       if min(a.x, b.x) <= jug.right and jug.left <= max(a.x, b.x))
+
+        def jug_under(point):
+            [index] = [index for index, jug in enumerate(jugs)
+                       if jug.left < point.x < jug.right and 0 < jug.rim - point.y < 8]
+            return index
+
+        is_from_tap = any(math.dist(pipe.points[-1], start) < 8
+                          for pipe in self.find("path", stroke=GRAY))
+        is_to_drain = any(math.dist(hole.points[0], tip) < 8 for hole in self.find("ellipse"))
+        return (OUTSIDE if is_from_tap else jug_under(start),
+                OUTSIDE if is_to_drain else jug_under(tip))

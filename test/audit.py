@@ -10,7 +10,7 @@ import subprocess
 import sys
 
 import pictures
-from pictures import OUTSIDE
+from pictures import BLUE, DEEP_BLUE, GOLD, GRAY, OUTSIDE, RED, Badge
 
 
 def numbers(text):
@@ -25,14 +25,14 @@ class Riddle:
     def __init__(self, question):
         self.sizes = numbers(between(question, "that hold", "liters"))
         [self.target] = numbers(between(question, "Get exactly", "liter"))
-        has_tap = "no tap" not in question
-        may_waste = "mustn't waste" not in question
+        self.has_tap = "no tap" not in question
+        self.may_waste = "mustn't waste" not in question
         self.start = tuple(size if f"The {size}-liter jug is full" in question else 0
                            for size in self.sizes)
         jugs = list(range(len(self.sizes)))
         self.moves = [(source, sink)
-                      for source in jugs + [OUTSIDE] * has_tap
-                      for sink in jugs + [OUTSIDE] * may_waste if source != sink]
+                      for source in jugs + [OUTSIDE] * self.has_tap
+                      for sink in jugs + [OUTSIDE] * self.may_waste if source != sink]
 
     def pour(self, levels, source, sink):
         """Moves the water a liter at a time, until it has to stop."""
@@ -94,8 +94,18 @@ def levels_in(scene, riddle, wanted=None):
     assert [jug.size for jug in jugs] == riddle.sizes
     for jug in jugs:
         assert jug.labels == [f"{jug.level:g}", f"of {jug.size:g}"]
-        assert jug.color == (pictures.GOLD if jug.level == wanted else pictures.BLUE)
+        assert jug.color == (GOLD if jug.level == wanted else BLUE)
     return tuple(jug.level for jug in jugs)
+
+
+def check_card(riddle, card):
+    assert levels_in(card, riddle) == riddle.start
+    assert card.badges() == [
+        Badge("tap", DEEP_BLUE, False, "Tap") if riddle.has_tap
+        else Badge("tap", RED, True, "No tap"),
+        Badge("drain", DEEP_BLUE, False, "Drain") if riddle.may_waste
+        else Badge("drain", RED, True, "No waste"),
+    ]
 
 
 def check_solution(riddle, answer, table, key):
@@ -119,6 +129,8 @@ def check_solution(riddle, answer, table, key):
     parts = re.search(r"pouring (.*?) into (.*?), refill (.*?) whenever .* second (.*)", answer)
     assert routine_length == riddle.routine_length(*map(riddle.jug, parts.groups()))
     assert routine_length == riddle.best_routine_length() >= 2 * stated
+    assert key.bars() == [("This answer", stated, f"{stated} moves"),
+                          ("Obvious routine", routine_length, f"{routine_length} moves")]
 
 
 def check_impossible(riddle, answer, key):
@@ -134,6 +146,11 @@ def check_impossible(riddle, answer, key):
         assert riddle.target % factor and not any(size % factor for size in riddle.sizes)
     else:
         assert numbers(answer.replace(",", ""))[0] == len(reachable)
+
+    assert key.badges() == [Badge(str(amount), BLUE, False, "") if amount in fewest
+                            else Badge(str(amount), RED, True, "target") if amount == riddle.target
+                            else Badge(str(amount), GRAY, True, "")
+                            for amount in range(1, max(riddle.sizes) + 1)]
 
     panels = key.panels()
     assert len(panels) == len(listed)
@@ -161,7 +178,7 @@ def check_calendar(year, seed):
 
         name = f"pictures/{year:04}-W{number:02}"
         card, key = pictures.read(f"{name}-riddle.svg"), pictures.read(f"{name}-key.svg")
-        assert levels_in(card, riddle) == riddle.start
+        check_card(riddle, card)
         verdict, explanation = answer.split(". ", 1)
         assert f"{verdict}." in key.texts() and explanation in " ".join(key.texts())
         if answer.startswith("It can't be done."):

@@ -5,11 +5,13 @@ import re
 import xml.etree.ElementTree as ElementTree
 from collections import namedtuple
 
-INK, GRAY, BLUE, DEEP_BLUE, GOLD = "#24323f", "#6b7680", "#62b6e2", "#17638f", "#f4b73f"
+INK, GRAY, RED = "#24323f", "#6b7680", "#c2432e"
+BLUE, DEEP_BLUE, GOLD = "#62b6e2", "#17638f", "#f4b73f"
 OUTSIDE = None  # Water comes from here through the tap, and goes here down the drain.
 
 Point = namedtuple("Point", "x y")
 Jug = namedtuple("Jug", "left right rim floor size level color labels")
+Badge = namedtuple("Badge", "picture color is_crossed_out label")
 
 
 def corners(path):
@@ -142,3 +144,34 @@ class Scene:
         is_to_drain = any(math.dist(hole.points[0], tip) < 8 for hole in self.find("ellipse"))
         return (OUTSIDE if is_from_tap else jug_under(start),
                 OUTSIDE if is_to_drain else jug_under(tip))
+
+    def badges(self):
+        """Returns the round signs or numbers from left to right, each with the words below it."""
+        badges = []
+        for circle in self.find("circle"):
+            center, radius = circle.points[0], int(circle.get("r"))
+            inside = Scene([shape for shape in self.shapes
+                            if all(math.dist(point, center) < radius + 2 for point in shape.points)])
+            is_crossed_out = any(math.dist(path.points[0], path.points[-1]) > 2 * radius - 2
+                                 for path in inside.find("path"))
+            [picture] = inside.texts() or (["drain"] * len(inside.find("ellipse"))
+                                           + ["tap"] * bool(inside.find("path", stroke=GRAY)))
+            label = " ".join(text.text for text in self.find("text")
+                             if text.x == center.x and radius < text.y - center.y < radius + 30)
+            color = circle.get("stroke") or circle.get("fill")
+            badges.append(Badge(picture, color, is_crossed_out, label))
+        return badges
+
+    def bars(self):
+        """Returns each row of blocks as the words before it, its blocks and the words after it."""
+        rows, pitches = [], set()
+        for bar in self.find("path"):
+            if bar.get("stroke-dasharray"):
+                pitch = sum(map(float, bar.get("stroke-dasharray").split()))
+                pitches.add(pitch)
+                start, end = bar.points
+                before, after = [text for text in self.find("text") if abs(text.y - bar.y) < 10]
+                assert before.x < start.x < end.x < after.x
+                rows.append((before.text, round((end.x - start.x) / pitch, 1), after.text))
+        assert len(pitches) <= 1
+        return rows

@@ -21,6 +21,10 @@ def between(text, before, after):
     return text.split(before, 1)[1].split(after, 1)[0]
 
 
+def one_line(text):
+    return " ".join(text.split())
+
+
 class Riddle:
     def __init__(self, question):
         self.sizes = numbers(between(question, "that hold", "liters"))
@@ -98,7 +102,12 @@ def levels_in(scene, riddle, wanted=None):
     return tuple(jug.level for jug in jugs)
 
 
-def check_card(riddle, card):
+def opening(label, heading, riddle, question):
+    liters = "1 liter" if riddle.target == 1 else f"{riddle.target} liters"
+    return f"{label} · {heading} Measure {liters} {question}"
+
+
+def check_card(riddle, card, opening_words, rules):
     assert levels_in(card, riddle) == riddle.start
     assert card.badges() == [
         Badge("tap", DEEP_BLUE, False, "Tap") if riddle.has_tap
@@ -107,19 +116,28 @@ def check_card(riddle, card):
         else Badge("drain", RED, True, "No waste"),
     ]
 
+    # It says nothing else, so it can't give the answer away.
+    labels = [*(badge.label for badge in card.badges()), *map(str, riddle.start),
+              *(f"of {size}" for size in riddle.sizes)]
+    assert " ".join(card.texts()) == " ".join([opening_words, *labels, rules])
+
 
 def check_solution(riddle, answer, table, key):
     fewest, _ = riddle.explore()
     stated, routine_length = numbers(answer)[:2]
     history, captions, moves = [riddle.start], ["Start"], [None]
-    for row in table.splitlines()[2:]:
-        step, words, *levels = re.split(r" {2,}", row.strip())
+    header, start, *rows = [re.split(r" {2,}", row.strip()) for row in table.splitlines()]
+    assert header == [f"{size} L" for size in riddle.sizes]
+    assert start == ["Start", *map(str, riddle.start)]
+    for count, (_, words, *levels) in enumerate(rows, 1):
         moves.append(riddle.move(words))
         history.append(riddle.pour(history[-1], *moves[-1]))
         assert history[-1] == tuple(map(int, levels))
-        captions.append(f"{step} {words}")
+        captions.append(f"{count}. {words}")
+    assert [" ".join(row[:2]) for row in rows] == captions[1:]
     assert riddle.target in history[-1]
     assert stated == len(history) - 1 == fewest[riddle.target]
+    assert 5 <= stated <= 11
 
     panels = key.panels()
     assert [levels_in(panel, riddle, riddle.target) for panel in panels] == history
@@ -161,34 +179,54 @@ def check_impossible(riddle, answer, key):
         assert (numbers(caption) + [0])[:2] == [amount, fewest[amount]]
 
 
-def check_calendar(year, seed):
-    command = [os.environ["PROGRAM"], str(year), f"--seed={seed}", "--answers", "--out", "pictures"]
-    weeks = subprocess.check_output(command, text=True).split("\nWeek ")[1:]
-    assert len(weeks) == datetime.date(year, 12, 28).isocalendar()[1]
+def check_mix(riddles, impossible_weeks):
+    for riddle in riddles:
+        assert len(riddle.sizes) == (3 if riddle.has_tap or riddle.may_waste else 4)
+        assert riddle.sizes == sorted(set(riddle.sizes), reverse=True)
+        assert 3 <= min(riddle.sizes) and 1 <= riddle.target < max(riddle.sizes) <= 24
+        assert riddle.start[0] == sum(riddle.start) == (0 if riddle.has_tap else max(riddle.sizes))
 
-    shapes, impossible_count = set(), 0
+    shapes = {tuple(size // math.gcd(*riddle.sizes) for size in riddle.sizes) for riddle in riddles}
+    assert len(shapes) == len(riddles)
+    for first in range(0, 52, 4):
+        assert len({(riddle.has_tap, riddle.may_waste) for riddle in riddles[first:first + 4]}) == 4
+    assert len(impossible_weeks) == 4
+    for quarter, number in enumerate(impossible_weeks):
+        assert 2 <= number - 13 * quarter <= 12
+
+
+def check_calendar(year, seed):
+    command = [os.environ["PROGRAM"], str(year), f"--seed={seed}"]
+    printed = subprocess.check_output(command + ["--answers", "--out", "pictures"], text=True)
+    rules, *weeks = printed.split("\nWeek ")
+    assert len(weeks) == datetime.date(year, 12, 28).isocalendar()[1]
+    questions = [week.split("\n\n")[0] + "\n" for week in weeks]
+    assert subprocess.check_output(command, text=True) == "\nWeek ".join([rules, *questions])
+
+    riddles, impossible_weeks = [], []
     for number, week in enumerate(weeks, 1):
         print(f"checking week {number} of {year}, with seed {seed}")
-        question, answer, *table = week.split("\n\n")
-        question, answer = " ".join(question.split()), " ".join(answer.split())
+        heading, rest = f"Week {week}".split("\n", 1)
+        question, answer, *table = rest.split("\n\n")
+        question, answer = one_line(question), one_line(answer)
         monday = datetime.date.fromisocalendar(year, number, 1)
-        assert question.startswith(f"{number} of {year}, from Monday, {monday:%B} {monday.day} ")
+        assert heading == f"Week {number} of {year}, from Monday, {monday:%B} {monday.day}"
         riddle = Riddle(question)
-        shapes.add(tuple(sorted(size // math.gcd(*riddle.sizes) for size in riddle.sizes)))
+        riddles.append(riddle)
 
         name = f"pictures/{year:04}-W{number:02}"
         card, key = pictures.read(f"{name}-riddle.svg"), pictures.read(f"{name}-key.svg")
-        check_card(riddle, card)
+        check_card(riddle, card, opening("Riddle", heading, riddle, question), one_line(rules))
         verdict, explanation = answer.split(". ", 1)
+        assert " ".join(key.texts()).startswith(opening("Key", heading, riddle, question))
         assert f"{verdict}." in key.texts() and explanation in " ".join(key.texts())
         if answer.startswith("It can't be done."):
-            impossible_count += 1
+            impossible_weeks.append(number)
             check_impossible(riddle, answer, key)
         else:
             check_solution(riddle, answer, table[0], key)
 
-    assert len(shapes) == len(weeks)
-    assert impossible_count == 4
+    check_mix(riddles, impossible_weeks)
 
 
 arguments = [int(word) for word in sys.argv[1:]] or [2026, 0, 2027, 0, 1, -2**63, 9999, 2**63 - 1]

@@ -2,6 +2,7 @@
 
 ## Open questions about the spec
 - **What is "the obvious routine"?** Taken as: pick two jugs, and keep pouring the first into the second, refilling the first when it's empty and clearing the second when it's full. Every choice of jugs is tried and the quickest counts, so a riddle isn't called surprising just because the routine was run the wrong way round.
+- **If the first jug is empty just as the second is full, which comes first?** The second is cleared first, and the answer says so. For 5 of the 4,775 solvable riddles that can be posed, refilling first would beat the stated count, though it still takes twice the answer's moves. One is 20 liters from jugs of 23, 15, 10 and 8, in 12 moves and not 17. Counting both orders would also admit 155 more riddles, and so change the calendar that a year and seed give.
 - **Where is the number of moves stated?** In the answer and the key only. In the question it would give the impossible riddles away.
 - **What is a week?** An ISO 8601 week, so some years need 53 riddles.
 

@@ -1,5 +1,6 @@
 // The obvious routine, which a good riddle's answer beats by a long way: keep pouring one jug into
-// another, refill the first when it's empty, and clear the second when it's full.
+// another, refill the first when it's empty, and clear the second when it's full. If both are due,
+// the refill comes last.
 import ./jugs { Move, Setup }
 
 pub data Routine {

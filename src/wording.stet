@@ -46,7 +46,8 @@ fn routine_note(setup: Setup, obvious: Attempt) -> Text {
   sink = if routine.sink is some(jug) { "into {jug_name(setup, jug)}" } else { "down the drain" }
   "The obvious routine takes {obvious.move_count} moves at best: keep pouring "
     + "{jug_name(setup, routine.scoop)} into {jug_name(setup, routine.receiver)}, "
-    + "refill the first {source} whenever it's empty, and pour the second {sink} whenever it's full."
+    + "refill the first {source} whenever it's empty, and pour the second {sink} whenever it's full. "
+    + "If both are due at once, the refill comes last."
 }
 
 fn obstacle(riddle: Riddle, reach: Reach) -> Text {

@@ -61,13 +61,13 @@ class Riddle:
                 fewest.setdefault(amount, count)
             latest = {self.pour(levels, *move) for levels in latest for move in self.moves} - seen
 
-    def routine_length(self, scoop, receiver, source, sink):
+    def routine_length(self, scoop, receiver, source, sink, refills_first=False):
         levels, seen = self.start, set()
         while self.target not in levels:
             if levels in seen:
                 return math.inf
             seen.add(levels)
-            if levels[receiver] == self.sizes[receiver]:
+            if levels[receiver] == self.sizes[receiver] and not (refills_first and levels[scoop] == 0):
                 levels = self.pour(levels, receiver, sink)
             elif levels[scoop] == 0:
                 levels = self.pour(levels, source, scoop)
@@ -75,8 +75,8 @@ class Riddle:
                 levels = self.pour(levels, scoop, receiver)
         return len(seen)
 
-    def best_routine_length(self):
-        return min(self.routine_length(scoop, receiver, source, sink)
+    def best_routine_length(self, refills_first=False):
+        return min(self.routine_length(scoop, receiver, source, sink, refills_first)
                    for scoop, receiver in itertools.permutations(range(len(self.sizes)), 2)
                    for source, filled in self.moves if filled == scoop and source != receiver
                    for cleared, sink in self.moves if cleared == receiver and sink != scoop)
@@ -147,6 +147,8 @@ def check_solution(riddle, answer, table, key):
     parts = re.search(r"pouring (.*?) into (.*?), refill (.*?) whenever .* second (.*)", answer)
     assert routine_length == riddle.routine_length(*map(riddle.jug, parts.groups()))
     assert routine_length == riddle.best_routine_length() >= 2 * stated
+    assert answer.endswith("If both are due at once, the refill comes last.")
+    assert riddle.best_routine_length(refills_first=True) >= 2 * stated
     assert key.bars() == [("This answer", stated, f"{stated} moves"),
                           ("Obvious routine", routine_length, f"{routine_length} moves")]
 
@@ -229,6 +231,9 @@ def check_calendar(year, seed):
     check_mix(riddles, impossible_weeks)
 
 
-arguments = [int(word) for word in sys.argv[1:]] or [2026, 0, 2027, 0, 1, -2**63, 9999, 2**63 - 1]
+arguments = [int(word) for word in sys.argv[1:]] or [
+    2026, 0, 2027, 0, 1, -2**63, 9999, 2**63 - 1,
+    2027, 4,  # In week 47, a routine that refills first is quicker than the stated count.
+]
 for year, seed in zip(arguments[::2], arguments[1::2]):
     check_calendar(year, seed)

@@ -1,6 +1,6 @@
 // Finds the targets that make a good riddle for some jugs, and rates them.
 import ./jugs { Move, Setup }
-import ./routine { Attempt }
+import ./routine { Attempt, is_quickest }
 import ./search { Survey, is_answer }
 
 // A shorter answer is found by accident, and a longer one is a chore.
@@ -21,6 +21,8 @@ pub data Reach { by_amount: List<List<Move>?>, position_count: Int }
 pub type Riddle { pub readonly setup: Setup, pub readonly target: Int, pub readonly answer: Answer }
   // The stated number of moves is the minimum.
   claim if @answer is :solved(solution) { is_answer(@setup, @target, solution.moves) }
+  // The routine that's named really measures the target in its stated moves, and none is quicker.
+  claim if @answer is :solved(solution) { is_quickest(@setup, @target, solution.obvious) }
   // The obvious routine takes at least twice as long.
   claim if @answer is :solved(solution) { solution.obvious.move_count >= 2 * solution.moves.size }
   // An impossible riddle has no solution, and is right about what can be measured instead.

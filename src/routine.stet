@@ -1,7 +1,7 @@
 // The obvious routine, which a good riddle's answer beats by a long way: keep pouring one jug into
 // another, refill the first when it's empty, and clear the second when it's full. If both are due,
 // the refill comes last.
-import ./jugs { Move, Setup }
+import ./jugs { Levels, Move, Setup, all_allowed, fits, is_allowed, measures, moved, played }
 
 pub data Routine {
   scoop: Int,     // the jug that's poured
@@ -15,26 +15,83 @@ pub data Attempt { routine: Routine, move_count: Int }
 
 // Returns the quickest routine for each amount that any routine measures.
 pub fn quickest_by_amount(setup: Setup) -> Map<Int, Attempt> {
-  var quickest = Map<Int, Attempt>()
-  for routine in all_routines(setup) {
-    // A routine depends only on the levels, so once they repeat it finds nothing new.
-    var levels = setup.start(), seen = Set<List<Int>>()
-    while not seen.has(levels) {
-      attempt = Attempt { routine, move_count: seen.size }
-      for amount in levels {
-        edit best = quickest.get_or_insert(amount, attempt)
-        if attempt.move_count < best.move_count { best = attempt }
-      }
+  claim every amount: Int { is_quickest(setup, amount, result.get(amount)) }
 
-      seen.add(levels)
-      levels = setup.after(levels, routine.next_move(setup, levels))
+  routines = all_routines(setup)
+  var quickest = Map<Int, Attempt>()
+  for done, routine in routines {
+    invariant are_real(setup, quickest)
+    invariant every tried in routines[..done] { is_covered(setup, quickest, tried) }
+
+    follow(setup, routine, edit quickest)
+  }
+
+  prove every other: Attempt {
+    if is_routine(setup, other.routine) and other.move_count >= 0 {
+      has_within(quickest, levels_after(setup, other.routine, other.move_count), other.move_count)
+    }
+  }
+
+  prove every amount: Int {
+    every other: Attempt {
+      if works(setup, other, amount) {
+        quickest.get(amount) is some(best) and best.move_count <= other.move_count
+      }
     }
   }
 
   quickest
 }
 
+// Follows one routine, and records it for each amount that it measures sooner than any before it.
+fn follow(setup: Setup, routine: Routine, edit quickest: Map<Int, Attempt>) {
+  proved require is_routine(setup, routine) and are_real(setup, quickest)
+  claim are_real(setup, quickest)
+  claim is_no_slower(quickest, old quickest)
+  claim is_covered(setup, quickest, routine)
+
+  // A routine depends only on the levels, so once they repeat it finds nothing new.
+  var levels = setup.start(), seen = Set<Levels>()
+  while not seen.has(levels) {
+    invariant are_real(setup, quickest)
+    invariant is_no_slower(quickest, old quickest)
+    invariant levels == levels_after(setup, routine, seen.size)
+    invariant every count in 0..seen.size {
+      has_within(quickest, levels_after(setup, routine, count), count)
+    }
+
+    invariant every earlier in seen { is_passed(setup, routine, earlier, seen.size) }
+
+    record(Attempt { routine, move_count: seen.size }, levels, edit quickest)
+    seen.add(levels)
+    levels = setup.after(levels, routine.next_move(setup, levels))
+  }
+
+  prove every count: Int {
+    if count >= 0 {
+      has_within(quickest, levels_after(setup, routine, count), count)
+    }
+  } by {
+    goes_in_circles(setup, routine, seen.size, count)
+  }
+}
+
+fn record(attempt: Attempt, levels: [Int], edit quickest: Map<Int, Attempt>) {
+  claim has_within(quickest, levels, attempt.move_count)
+  claim is_no_slower(quickest, old quickest)
+  claim every amount, best in quickest {
+    (old quickest).get(amount) == best or (best == attempt and levels.has(amount))
+  }
+
+  for amount in levels {
+    edit best = quickest.get_or_insert(amount, attempt)
+    if attempt.move_count < best.move_count { best = attempt }
+  }
+}
+
 fn Routine.next_move(self, setup: Setup, levels: [Int]) -> Move {
+  claim result == move_due(setup, self, levels)
+
   if levels[@receiver] == setup.sizes[@receiver] {
     if @sink is some(jug) { :pour(@receiver, jug) } else { :empty(@receiver) }
   } else if levels[@scoop] == 0 {
@@ -45,13 +102,55 @@ fn Routine.next_move(self, setup: Setup, levels: [Int]) -> Move {
 }
 
 fn all_routines(setup: Setup) -> List<Routine> {
+  claim every routine: Routine { result.has(routine) == is_routine(setup, routine) }
+
   var routines = List<Routine>()
-  for move in setup.moves() {
+  moves = setup.moves()
+  for done, move in moves {
+    invariant every routine: Routine {
+      routines.has(routine)
+        == (is_routine(setup, routine)
+          and moves[..done].has(:pour(routine.scoop, routine.receiver)))
+    }
+
     :pour(scoop, receiver) = move else continue
-    for source in helpers(setup, scoop, receiver, setup.conditions.has_tap) {
-      for sink in helpers(setup, scoop, receiver, setup.conditions.may_waste) {
-        routines.push(Routine { scoop, receiver, source, sink })
+    routines.append(routines_with(setup, scoop, receiver))
+  }
+
+  routines
+}
+
+fn routines_with(setup: Setup, scoop: Int, receiver: Int) -> List<Routine> {
+  proved require is_allowed(setup, :pour(scoop, receiver))
+  claim every routine: Routine {
+    result.has(routine)
+      == (is_routine(setup, routine) and routine.scoop == scoop and routine.receiver == receiver)
+  }
+
+  sources = helpers(setup, scoop, receiver, setup.conditions.has_tap)
+  sinks = helpers(setup, scoop, receiver, setup.conditions.may_waste)
+  var routines = List<Routine>()
+  for i, source in sources {
+    invariant every routine: Routine {
+      routines.has(routine)
+        == (routine.scoop == scoop
+          and routine.receiver == receiver
+          and sources[..i].has(routine.source)
+          and sinks.has(routine.sink))
+    }
+
+    for j, sink in sinks {
+      invariant every routine: Routine {
+        is_done = sources[..i].has(routine.source)
+          or (routine.source == source and sinks[..j].has(routine.sink))
+        routines.has(routine)
+          == (routine.scoop == scoop
+            and routine.receiver == receiver
+            and is_done
+            and sinks.has(routine.sink))
       }
+
+      routines.push(Routine { scoop, receiver, source, sink })
     }
   }
 
@@ -60,6 +159,13 @@ fn all_routines(setup: Setup) -> List<Routine> {
 
 // Returns the jugs that a routine has to spare, after a none if it may use the tap or the drain.
 fn helpers(setup: Setup, scoop: Int, receiver: Int, has_plumbing: Bool) -> List<Int?> {
+  claim every choice: Int? {
+    result.has(choice) == match choice {
+      some(jug) => 0 <= jug < setup.sizes.size and jug != scoop and jug != receiver
+      none => has_plumbing
+    }
+  }
+
   var choices = List<Int?>()
   if has_plumbing { choices.push(none) }
   for jug in 0..setup.sizes.size {
@@ -67,4 +173,112 @@ fn helpers(setup: Setup, scoop: Int, receiver: Int, has_plumbing: Bool) -> List<
   }
 
   choices
+}
+
+// The routine again, in the terms that the claims use.
+
+// A right answer is a routine that measures the amount in just the moves that are stated, and that
+// no routine beats. It's none if no routine measures the amount, however long it's kept up.
+pub spec fn is_quickest(setup: Setup, amount: Int, answer: Attempt?) -> Bool {
+  match answer {
+    some(attempt) => works(setup, attempt, amount) and every other: Attempt {
+      if works(setup, other, amount) { attempt.move_count <= other.move_count }
+    }
+    none => every other: Attempt { not works(setup, other, amount) }
+  }
+}
+
+// Whether following the routine for that many moves keeps the rules, and measures the amount.
+pub spec fn works(setup: Setup, attempt: Attempt, amount: Int) -> Bool {
+  is_routine(setup, attempt.routine)
+    and attempt.move_count >= 0
+    and measures(setup, moves_of(setup, attempt.routine, attempt.move_count), amount)
+}
+
+// Any two jugs make a routine, with any allowed way to refill one and to clear the other that
+// doesn't just pour between the two.
+pub spec fn is_routine(setup: Setup, routine: Routine) -> Bool {
+  is_allowed(setup, :pour(routine.scoop, routine.receiver))
+    and is_allowed(setup, refill(routine))
+    and is_allowed(setup, clearing(routine))
+    and routine.source != routine.receiver
+    and routine.sink != routine.scoop
+}
+
+// The first `count` moves of a routine.
+pub spec fn moves_of(setup: Setup, routine: Routine, count: Int) -> [Move] {
+  claim result.size == max(count, 0)
+  claim if is_routine(setup, routine) { all_allowed(setup, result) }
+
+  if count <= 0 { return [] }
+  before = moves_of(setup, routine, count - 1)
+  before + [move_due(setup, routine, played(setup, before))]
+}
+
+spec fn move_due(setup: Setup, routine: Routine, levels: [Int]) -> Move {
+  if levels.get(routine.receiver) == setup.sizes.get(routine.receiver) { return clearing(routine) }
+  if levels.get(routine.scoop) == 0 { return refill(routine) }
+  :pour(routine.scoop, routine.receiver)
+}
+
+spec fn refill(routine: Routine) -> Move {
+  if routine.source is some(jug) { :pour(jug, routine.scoop) } else { :fill(routine.scoop) }
+}
+
+spec fn clearing(routine: Routine) -> Move {
+  if routine.sink is some(jug) { :pour(routine.receiver, jug) } else { :empty(routine.receiver) }
+}
+
+// The rest is only for the proof.
+
+spec fn levels_after(setup: Setup, routine: Routine, count: Int) -> [Int] {
+  claim result == played(setup, moves_of(setup, routine, count))
+
+  if count <= 0 { return played(setup, []) }
+  before = levels_after(setup, routine, count - 1)
+  moved(setup, before, move_due(setup, routine, before))
+}
+
+spec fn are_real(setup: Setup, quickest: Map<Int, Attempt>) -> Bool {
+  every amount, attempt in quickest { works(setup, attempt, amount) }
+}
+
+// Whether each amount in these levels is known to take at most `count` moves.
+spec fn has_within(quickest: Map<Int, Attempt>, levels: [Int], count: Int) -> Bool {
+  every amount in levels {
+    quickest.get(amount) is some(best) and best.move_count <= count
+  }
+}
+
+// Whether this routine measures nothing sooner than is known.
+spec fn is_covered(setup: Setup, quickest: Map<Int, Attempt>, routine: Routine) -> Bool {
+  every count: Int {
+    if count >= 0 {
+      has_within(quickest, levels_after(setup, routine, count), count)
+    }
+  }
+}
+
+spec fn is_no_slower(quickest: Map<Int, Attempt>, before: Map<Int, Attempt>) -> Bool {
+  every amount, earlier in before {
+    quickest.get(amount) is some(best) and best.move_count <= earlier.move_count
+  }
+}
+
+// Whether a routine reaches these levels in fewer than `limit` moves.
+spec fn is_passed(setup: Setup, routine: Routine, levels: [Int], limit: Int) -> Bool {
+  any count in 0..limit { levels_after(setup, routine, count) == levels }
+}
+
+// Once a routine's levels repeat, it never reaches any others.
+proof fn goes_in_circles(setup: Setup, routine: Routine, repeat: Int, count: Int) {
+  require is_passed(setup, routine, levels_after(setup, routine, repeat), repeat)
+  claim is_passed(setup, routine, levels_after(setup, routine, count), repeat)
+
+  if count > 0 {
+    goes_in_circles(setup, routine, repeat, count - 1)
+    prove every earlier in 0..repeat {
+      is_passed(setup, routine, levels_after(setup, routine, earlier + 1), repeat)
+    }
+  }
 }

@@ -19,6 +19,9 @@ pub data Solution { moves: List<Move>, obvious: Attempt }
 pub data Reach { by_amount: List<List<Move>?>, position_count: Int }
 
 pub type Riddle { pub readonly setup: Setup, pub readonly target: Int, pub readonly answer: Answer }
+  // The target is some water, and fits in a jug.
+  claim @target >= 1 and any size in @setup.sizes { @target <= size }
+  claim if @answer is :solved(solution) { 5 <= solution.moves.size <= 11 }
   // The stated number of moves is the minimum.
   claim if @answer is :solved(solution) { is_answer(@setup, @target, solution.moves) }
   // The routine that's named really measures the target in its stated moves, and none is quicker.
@@ -31,18 +34,32 @@ pub type Riddle { pub readonly setup: Setup, pub readonly target: Int, pub reado
   }
 
 spec fn is_right(setup: Setup, reach: Reach) -> Bool {
-  (every size in setup.sizes { size < reach.by_amount.size })
+  setup.sizes.has(reach.by_amount.size - 1)
+    and (every size in setup.sizes { size < reach.by_amount.size })
     and every amount, moves in reach.by_amount { is_answer(setup, amount, moves) }
 }
 
 // Returns every riddle of this kind that these jugs pose, smallest target first.
 pub fn all_for(setup: Setup, kind: Kind) -> List<Riddle> {
-  claim every riddle in result { riddle.setup == setup }
+  claim every riddle in result { is_for(riddle, setup, kind) }
+
+  // None is left out. A Riddle here is any value that meets that type's claims.
+  claim every other: Riddle {
+    if is_for(other, setup, kind) {
+      any riddle in result { riddle.target == other.target }
+    }
+  }
 
   reach = reach_of(setup)
   quickest = routine.quickest_by_amount(setup)
   var riddles = List<Riddle>()
   for target, shortest in reach.by_amount {
+    invariant every other: Riddle {
+      if is_for(other, setup, kind) and other.target < target {
+        any riddle in riddles { riddle.target == other.target }
+      }
+    }
+
     if target == 0 { continue }
     match (kind, shortest) {
       (:surprising, some(moves)) => {
@@ -76,6 +93,8 @@ fn reach_of(setup: Setup) -> Reach {
 // Ranks riddles of the same kind. A solvable one is better the more moves it saves, and an
 // impossible one the more of the other amounts can be measured, since it then looks possible.
 pub fn Riddle.appeal(self) -> Int {
+  claim result == merit(self)
+
   match @answer {
     :solved(solution) => solution.obvious.move_count - solution.moves.size
     :impossible(reach) => 100 * reach.amounts().size / @setup.largest()
@@ -84,6 +103,7 @@ pub fn Riddle.appeal(self) -> Int {
 
 // Returns the amounts of a liter or more that can be measured, smallest first.
 pub fn Reach.amounts(self) -> List<Int> {
+  claim result.size == range_list(1, @by_amount.size).count(amount => can_measure(self, amount))
   claim every amount: Int {
     result.has(amount) == (1 <= amount < @by_amount.size and @by_amount[amount] is not none)
   }
@@ -94,4 +114,30 @@ pub fn Reach.amounts(self) -> List<Int> {
   }
 
   amounts
+}
+
+pub spec fn is_for(riddle: Riddle, setup: Setup, kind: Kind) -> Bool {
+  riddle.setup == setup and (riddle.answer is :impossible(_)) == (kind is :impossible)
+}
+
+// The moves that a riddle saves or, if it's impossible, the whole percentage of the amounts up to
+// its largest jug that can be measured.
+pub spec fn merit(riddle: Riddle) -> Int {
+  match riddle.answer {
+    :solved(solution) => solution.obvious.move_count - solution.moves.size
+    :impossible(reach) => {
+      end = reach.by_amount.size
+      100 * range_list(1, end).count(amount => can_measure(reach, amount)) / (end - 1)
+    }
+  }
+}
+
+spec fn can_measure(reach: Reach, amount: Int) -> Bool {
+  0 <= amount < reach.by_amount.size and reach.by_amount[amount] is not none
+}
+
+// A riddle's merit depends on its question alone, and not on which answer was found.
+pub proof fn merit_is_fair(a: Riddle, b: Riddle) {
+  require a.setup == b.setup and a.target == b.target
+  claim merit(a) == merit(b)
 }

@@ -17,6 +17,8 @@ pub fn make(year: Year, seed: Int) -> List<Week> {
     }
   }
 
+  claim every week in result { chooser.has_best_target(week.riddle) }
+
   starts = mondays(year)
   var rng = random.stream(seed, year)
   riddles = chooser.choose(starts.size, edit rng)

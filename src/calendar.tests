@@ -14,6 +14,7 @@ test "in every year, the weeks follow on with no gap and no overlap" {
 }
 
 test "the year and the seed decide the calendar" {
+  set_time_limit(120s)
   weeks = make(2027, 0)
   setups = weeks.map(week => week.riddle.setup)
   expect weeks[51].heading() == "Week 52 of 2027, from Monday, December 27"

@@ -1,7 +1,7 @@
 // Chooses a run of riddles that are varied, as good as can be found, and never the same twice.
 import random { Rng }
 import ./jugs { Conditions, Setup }
-import ./riddle { Kind, Riddle }
+import ./riddle { Kind, Riddle, is_for, merit }
 
 // A 2-liter jug would win far too many weeks, just by making the routine crawl.
 const smallest_jug = 3
@@ -21,6 +21,8 @@ pub fn choose(count: Size, edit rng: Rng) -> List<Riddle> {
   claim every later in 0..result.size {
     every earlier in 0..later { not are_scaled(result[earlier].setup, result[later].setup) }
   }
+
+  claim every found in result { has_best_target(found) }
 
   all_conditions = deal_conditions(count, edit rng)
   kinds = deal_kinds(count, edit rng)
@@ -54,21 +56,57 @@ fn deal_kinds(count: Size, edit rng: Rng) -> List<Kind> {
 }
 
 fn best_new_riddle(conditions: Conditions, kind: Kind, earlier: [Riddle], edit rng: Rng) -> Riddle {
-  claim every other in earlier { not are_scaled(other.setup, result.setup) }
+  claim is_new(result.setup, earlier) and has_best_target(result)
 
   var setups = all_setups(conditions)
   rng.shuffle(edit setups)
+  best_of_shortlist(setups, kind, earlier, edit rng)
+}
+
+// The shortlist is the first few of these sets of jugs that are new and pose a riddle of this kind.
+fn best_of_shortlist(setups: [Setup], kind: Kind, earlier: [Riddle], edit rng: Rng) -> Riddle {
+  claim is_new(result.setup, earlier) and has_best_target(result)
+  claim any setup in setups { is_for(result, setup, kind) }
+
+  // None of the first six candidates poses a better riddle.
+  claim every at, setup in setups {
+    if is_new(setup, earlier)
+        and setups[..at].count(before => is_candidate(before, kind, earlier)) < 6 {
+      is_unbeaten(result, setup, kind)
+    }
+  }
 
   var shortlist = List<Riddle>()
-  for setup in setups {
+  for done, setup in setups {
+    invariant shortlist.size < 6
+      and shortlist.size == setups[..done].count(before => is_candidate(before, kind, earlier))
+    invariant every listed in shortlist {
+      is_new(listed.setup, earlier)
+        and has_best_target(listed)
+        and any tried in setups { is_for(listed, tried, kind) }
+    }
+
+    invariant every tried in setups[..done] {
+      if is_candidate(tried, kind, earlier) {
+        any listed in shortlist { is_unbeaten(listed, tried, kind) }
+      }
+    }
+
     if earlier.any(other => is_in_proportion(other.setup, setup)) { continue }
-    var riddles = riddle.all_for(setup, kind)
-    rng.shuffle(edit riddles)  // Otherwise a tie would always go to the smallest target.
-    if riddles.max_by(found => found.appeal()) is some(best) { shortlist.push(best) }
+    if best_for(setup, kind, edit rng) is some(best) { shortlist.push(best) }
     if shortlist.size == shortlist_size { break }
   }
 
   shortlist.max_by(found => found.appeal()) else panic("there are more sets of jugs than weeks")
+}
+
+fn best_for(setup: Setup, kind: Kind, edit rng: Rng) -> Riddle? {
+  claim (result is not none) == poses_riddle(setup, kind)
+  claim if result is some(best) { is_for(best, setup, kind) and is_unbeaten(best, setup, kind) }
+
+  var riddles = riddle.all_for(setup, kind)
+  rng.shuffle(edit riddles)  // Otherwise a tie would always go to the smallest target.
+  riddles.max_by(found => found.appeal())
 }
 
 // Two jugs are never enough to beat the routine, and with no tap or drain three seldom are.
@@ -93,7 +131,7 @@ fn falling_sizes(count: Int, at_most: Int) -> List<List<Int>> {
 }
 
 fn is_in_proportion(a: Setup, b: Setup) -> Bool {
-  claim if are_scaled(a, b) { result }
+  claim result == are_scaled(a, b)
 
   ours = a.sizes.sorted()
   theirs = b.sizes.sorted()
@@ -102,6 +140,7 @@ fn is_in_proportion(a: Setup, b: Setup) -> Bool {
     if ours[jug] * theirs[0] != theirs[jug] * ours[0] { return false }
   }
 
+  proof scales_by(a, b, (theirs[0], ours[0]))
   true
 }
 
@@ -113,5 +152,45 @@ pub spec fn are_scaled(a: Setup, b: Setup) -> Bool {
     scale.0 > 0
       and scale.1 > 0
       and every jug in 0..ours.size { ours[jug] * scale.0 == theirs[jug] * scale.1 }
+  }
+}
+
+spec fn is_new(setup: Setup, earlier: [Riddle]) -> Bool {
+  every other in earlier { not are_scaled(other.setup, setup) }
+}
+
+spec fn poses_riddle(setup: Setup, kind: Kind) -> Bool {
+  any other: Riddle { is_for(other, setup, kind) }
+}
+
+spec fn is_candidate(setup: Setup, kind: Kind, earlier: [Riddle]) -> Bool {
+  is_new(setup, earlier) and poses_riddle(setup, kind)
+}
+
+// Whether no riddle of this kind that these jugs could pose is better than the chosen one.
+spec fn is_unbeaten(chosen: Riddle, setup: Setup, kind: Kind) -> Bool {
+  every other: Riddle {
+    if is_for(other, setup, kind) { merit(other) <= merit(chosen) }
+  }
+}
+
+// Whether no other target would make a better riddle of the same kind, with the same jugs.
+pub spec fn has_best_target(chosen: Riddle) -> Bool {
+  is_unbeaten(
+    chosen,
+    chosen.setup,
+    if chosen.answer is :solved(_) { :surprising } else { :impossible },
+  )
+}
+
+// Names the fraction that `are_scaled` asks for.
+proof fn scales_by(a: Setup, b: Setup, scale: (Int, Int)) {
+  spec ours = a.sizes.sorted()
+  spec theirs = b.sizes.sorted()
+  claim if ours.size == theirs.size
+      and scale.0 > 0
+      and scale.1 > 0
+      and (every jug in 0..ours.size { ours[jug] * scale.0 == theirs[jug] * scale.1 }) {
+    are_scaled(a, b)
   }
 }

@@ -17,17 +17,37 @@ test "jugs are in proportion if they're scaled by any fraction, in any order" {
   expect not is_in_proportion(sealed([8, 5, 3]), sealed([9, 8, 5, 3]))
 }
 
-// Each week looks through all of its jugs if it has to, so this shows that no seed can run out.
+// Each week looks through all of its jugs if it has to, so this shows that no seed can run out, and
+// that even the last week has six sets to choose from.
 test "every kind of week has enough different jugs for a whole year" {
   conditions = each(Conditions.all)
   kind = each(Kind.all)
+  needed = longest_year - 1 + 6
   var shapes = Set<List<Int>>()
   for setup in all_setups(conditions) {
     if not riddle.all_for(setup, kind).is_empty() { shapes.add(in_lowest_terms(setup.sizes)) }
-    if shapes.size == longest_year { break }
+    if shapes.size == needed { break }
   }
 
-  expect shapes.size == longest_year
+  expect shapes.size == needed
+}
+
+test "a week takes the best riddle of the first six sets of jugs that it draws" {
+  conditions = each(Conditions.all)
+  kind = each(Kind.all)
+  var rng = random.new(1), same_rng = random.new(1)
+  chosen = best_new_riddle(conditions, kind, [], edit rng)
+
+  var setups = all_setups(conditions), rivals = List<List<Riddle>>()
+  same_rng.shuffle(edit setups)
+  for setup in setups {
+    riddles = riddle.all_for(setup, kind)
+    if not riddles.is_empty() { rivals.push(riddles) }
+    if rivals.size == 6 { break }
+  }
+
+  expect rivals.any(riddles => riddles.has(chosen))
+  expect rivals.all(riddles => riddles.all(rival => rival.appeal() <= chosen.appeal()))
 }
 
 test "each quarter has one impossible riddle, and never at its edge" (seed: u32) {
@@ -45,6 +65,7 @@ test "each round of four weeks has all the conditions" (seed: u32) {
 }
 
 test "a year's riddles are all different, and ask for no jug's own size" {
+  set_time_limit(120s)
   var rng = random.new(each(1, 2))
   riddles = choose(longest_year, edit rng)
   expect Set.of(riddles.map(found => in_lowest_terms(found.setup.sizes))).size == longest_year

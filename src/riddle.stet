@@ -46,7 +46,9 @@ pub fn all_for(setup: Setup, kind: Kind) -> List<Riddle> {
   // None is left out. A Riddle here is any value that meets that type's claims.
   claim every other: Riddle {
     if is_for(other, setup, kind) {
-      any riddle in result { riddle.target == other.target }
+      any riddle in result {
+        riddle.target == other.target and merit(riddle) == merit(other)
+      }
     }
   }
 
@@ -71,6 +73,14 @@ pub fn all_for(setup: Setup, kind: Kind) -> List<Riddle> {
       (:impossible, none) => riddles.push(Riddle { setup, target, answer: :impossible(reach) })
       (:surprising, none) | (:impossible, some(_)) => {}
     }
+  }
+
+  prove every other: Riddle {
+    every riddle in riddles {
+      if other.setup == setup and riddle.target == other.target { merit(riddle) == merit(other) }
+    }
+  } by {
+    merit_is_fair(riddle, other)
   }
 
   riddles
@@ -137,7 +147,7 @@ spec fn can_measure(reach: Reach, amount: Int) -> Bool {
 }
 
 // A riddle's merit depends on its question alone, and not on which answer was found.
-pub proof fn merit_is_fair(a: Riddle, b: Riddle) {
+proof fn merit_is_fair(a: Riddle, b: Riddle) {
   require a.setup == b.setup and a.target == b.target
   claim merit(a) == merit(b)
 }

@@ -53,3 +53,13 @@ test "a folder that can't be made is reported" with scenarios {
     expect read_file("taken") == "a file"
   })
 }
+
+test "an old picture is replaced, and other files are left alone" with scenarios {
+  with_tool(() => {
+    write_file("pictures/2027-W03-key.svg", "an old key")
+    write_file("pictures/2027-W04-key.svg", "another week")
+    expect run_command("2027 --week 3 --out pictures").exit_code == 0
+    expect read_file("pictures/2027-W03-key.svg") is some(key) and key.starts_with("<svg ")
+    expect read_file("pictures/2027-W04-key.svg") == "another week"
+  })
+}

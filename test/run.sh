@@ -12,3 +12,17 @@ code=0
 "$PROGRAM" 2027 --week 53 2> err || code=$?
 test "$code" = 2
 grep -q 'only 52 weeks' err
+
+code=0
+"$PROGRAM" 2027 > /dev/full 2> err || code=$?
+test "$code" = 1
+grep -q 'the output is incomplete' err
+
+# A picture can't be saved where there's a folder.
+for picture in riddle key; do
+  mkdir -p "$picture/2027-W03-$picture.svg/inside"
+  code=0
+  "$PROGRAM" 2027 --week 3 --out "$picture" > out 2> err || code=$?
+  test "$code" = 1
+  grep -q "2027-W03-$picture.svg" err
+done

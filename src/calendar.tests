@@ -22,3 +22,13 @@ test "the year and the seed decide the calendar" {
   expect make(2027, 1).map(week => week.riddle.setup) != setups
   expect make(2028, 0).map(week => week.riddle.setup) != setups
 }
+
+// Someone who has printed the cards may come back later for the keys.
+test "a calendar stays the same from one version to the next" {
+  set_time_limit(120s)
+  riddles = make(2027, 0).map(week => (week.riddle.setup.sizes, week.riddle.target))
+  expect riddles[0] == ([24, 18, 7], 22)
+  expect riddles[1] == ([23, 20, 13], 21)
+  expect riddles[10] == ([22, 16, 12], 9)
+  expect riddles[51] == ([21, 14, 10], 15)
+}

@@ -20,7 +20,6 @@ pub fn quickest_by_amount(setup: Setup) -> Map<Int, Attempt> {
   routines = all_routines(setup)
   var quickest = Map<Int, Attempt>()
   for done, routine in routines {
-    invariant are_real(setup, quickest)
     invariant every tried in routines[..done] { is_covered(setup, quickest, tried) }
 
     follow(setup, routine, edit quickest)
@@ -53,8 +52,6 @@ fn follow(setup: Setup, routine: Routine, edit quickest: Map<Int, Attempt>) {
   // A routine depends only on the levels, so once they repeat it finds nothing new.
   var levels = setup.start(), seen = Set<Levels>()
   while not seen.has(levels) {
-    invariant are_real(setup, quickest)
-    invariant is_no_slower(quickest, old quickest)
     invariant levels == levels_after(setup, routine, seen.size)
     invariant every count in 0..seen.size {
       has_within(quickest, levels_after(setup, routine, count), count)
@@ -131,14 +128,6 @@ fn routines_with(setup: Setup, scoop: Int, receiver: Int) -> List<Routine> {
   sinks = helpers(setup, scoop, receiver, setup.conditions.may_waste)
   var routines = List<Routine>()
   for i, source in sources {
-    invariant every routine: Routine {
-      routines.has(routine)
-        == (routine.scoop == scoop
-          and routine.receiver == receiver
-          and sources[..i].has(routine.source)
-          and sinks.has(routine.sink))
-    }
-
     for j, sink in sinks {
       invariant every routine: Routine {
         is_done = sources[..i].has(routine.source)

@@ -67,7 +67,8 @@ class Riddle:
             if levels in seen:
                 return math.inf
             seen.add(levels)
-            if levels[receiver] == self.sizes[receiver] and not (refills_first and levels[scoop] == 0):
+            must_wait = refills_first and levels[scoop] == 0
+            if levels[receiver] == self.sizes[receiver] and not must_wait:
                 levels = self.pour(levels, receiver, sink)
             elif levels[scoop] == 0:
                 levels = self.pour(levels, source, scoop)

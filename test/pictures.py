@@ -102,14 +102,14 @@ class Scene:
         assert len(outlines) == len(waters)
         jugs = []
         for outline, water in zip(outlines, waters):
-            _lip, (left, rim), _, (_, floor), _, _, (right, right_rim), *_handle = outline.points
+            _lip, (left, rim), _, (_, floor), _, _, (right, right_rim) = outline.points[:7]
             assert 0 <= rim - right_rim <= 3 * outline.zoom
             assert water.x == left and water.points[1] == (right, floor)
             liter = 144 // largest * outline.zoom
             labels = [label.text for label in self.find("text")
-                      if label.x == (left + right) / 2 and floor < label.y < floor + 40 * label.zoom]
-            jugs.append(Jug(left, right, rim, floor, (floor - rim) / liter, (floor - water.y) / liter,
-                            water.get("fill"), labels))
+                      if label.x == (left + right) / 2 and 0 < label.y - floor < 40 * label.zoom]
+            size, level = (floor - rim) / liter, (floor - water.y) / liter
+            jugs.append(Jug(left, right, rim, floor, size, level, water.get("fill"), labels))
 
         # Heights can only be compared if the jugs are equally wide, and stand side by side.
         assert len({(jug.right - jug.left, jug.floor) for jug in jugs}) == 1
@@ -151,7 +151,7 @@ class Scene:
         for circle in self.find("circle"):
             center, radius = circle.points[0], int(circle.get("r"))
             inside = Scene([shape for shape in self.shapes
-                            if all(math.dist(point, center) < radius + 2 for point in shape.points)])
+                            if all(math.dist(at, center) < radius + 2 for at in shape.points)])
             is_crossed_out = any(math.dist(path.points[0], path.points[-1]) > 2 * radius - 2
                                  for path in inside.find("path"))
             [picture] = inside.texts() or (["drain"] * len(inside.find("ellipse"))

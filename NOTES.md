@@ -21,7 +21,7 @@
 - Jugs hold 3 to 24 liters, and no two in a riddle are the same size. There are four if there's neither a tap nor a drain, and otherwise three.
 - "Much longer" means at least twice as many moves. A solution has 5 to 11 moves. A target that no routine ever reaches isn't used, since there'd be no count to compare with.
 - Where the routine has no tap or no drain, or does better without, a spare jug stands in for it.
-- Each week takes the best riddle from six sets of jugs: the one that saves the most moves or, if it's impossible, the one whose jugs can measure the largest share of the other amounts.
+- Each week takes the best riddle from six sets of jugs: the one that saves the most moves or, if it's impossible, the one whose jugs can measure the largest share, in whole percent, of the amounts from 1 liter to the largest jug's size.
 - Weeks 1 to 4, 5 to 8 and so on each have all four conditions. A drain may be on offer and yet be no help.
 - Each 13 weeks have one impossible riddle, which is never their first or last.
 - Jugs that are in proportion with an earlier week's are skipped, even with another target or other conditions. Different years and seeds may share riddles.

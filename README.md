@@ -18,15 +18,25 @@ It exits with 2 for a wrong command line, and with 1 if it can't write its outpu
 
 ## What's proved
 - A pour stops only when one jug is empty or the other is full, and spills nothing. Water never appears without a tap, or disappears where waste is forbidden.
-- Each riddle's solution keeps its conditions and leaves the target in a jug, and no shorter sequence of moves does.
-- No sequence of moves, however long, solves an impossible riddle. Its list of the amounts that can be measured is exact, as is the fewest moves for each.
+- Each riddle's solution keeps its conditions and leaves the target in a jug, and no shorter sequence of moves does. It has 5 to 11 moves.
+- No sequence of moves, however long, solves an impossible riddle. Its target does fit in a jug. Its list of the amounts that can be measured is exact, as is the fewest moves for each.
+- The obvious routine that an answer names keeps the conditions, and measures the target in just the stated moves. That's at least twice the solution's, and no other choice of jugs for the routine is quicker. This is about the routine as NOTES.md defines it, where the refill comes last.
 - No week's jugs are an earlier week's scaled up or down, in any order.
-- The moves counted for the obvious routine are at least twice the solution's. The counting is only tested.
+- No other target would give a week's jugs and conditions a better riddle of the same kind, solvable or impossible, by the rating in NOTES.md.
+- Given sets of jugs in some order, the chooser's riddle is as good as any from the first six that are new and pose one. That each week gives it a shuffle of the right sets is only tested.
+
+The proofs stop at the riddle that's found, before it's put into words or drawn. They're about runs that finish, and don't rule out a crash or an endless loop.
 
 ## What's only tested
-- That the words and pictures say what was found. test/audit.py solves whole calendars again from their printed words, and checks each answer, each routine and each water level that's drawn.
-- That every week of the year gets a riddle, and that no seed can run out of jugs.
-- The mix of conditions and of impossible riddles, and how riddles are ranked.
+- That the words say what was found. test/audit.py solves five whole calendars again from their printed words, and checks each answer, each routine and each reason why a riddle is impossible. It also checks that a routine that refills first still takes twice the answer's moves.
+- That the pictures agree with the words. The audit reads those calendars' pictures by where each shape is on the page. It checks each jug's outline, water, color and labels, where each arrow starts and ends, the order and captions of the panels, the rows of blocks, the number line and the card's signs, and that a card says nothing about its answer. Nothing checks that text fits its space, which depends on the font.
+- That every week of the year gets a riddle, and that no seed can leave a week with fewer than six sets of jugs to choose from.
+- The sizes of the jugs, and the mix of conditions and of impossible riddles.
+- That a calendar stays the same between runs and, for four weeks of 2027, between versions.
+- The command line, the exit codes and the saving of files.
+
+## What's checked as it runs
+The program stops if a week has no new jugs left, or if a jug is too big to draw. Neither can happen with today's sizes, going by the tests.
 
 ## The code
 | In src/ | What it has |

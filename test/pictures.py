@@ -96,7 +96,7 @@ class Scene:
         return [rect for rect in self.find("rect") if rect.get("class") == "water"]
 
     def jugs(self, largest):
-        """Returns the jugs from left to right, with the liters that each one's heights stand for."""
+        """Returns the jugs from left to right, with their heights turned into liters."""
         outlines = sorted(self.find("path", stroke=INK), key=lambda shape: shape.x)
         waters = sorted(self.waters(), key=lambda shape: shape.x)
         assert len(outlines) == len(waters)

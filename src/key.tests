@@ -8,6 +8,18 @@ test "the strip draws the levels at the start and after each pour" {
   expect picture.contains(">6. Pour the 18 into the 16<") and not picture.contains(">7. ")
 }
 
+// A viewer that has neither Helvetica nor Arial often falls back on DejaVu Sans, which is wider.
+test "the longest caption stays inside its panel in a wide font" {
+  picture = draw(samples.week_of(samples.find([23, 20, 13], :tap_and_drain, :surprising, 21)))
+  words = "10. Pour the 23 into the 13"
+  caption = picture.split_text("<text").first_where(element => element.contains(words))
+    else panic("that's the tenth move")
+
+  ems = if samples.attribute(caption, "font-weight") > 400 { 15.23 } else { 13.5 }
+  length = ems * F64(samples.attribute(caption, "font-size"))
+  expect F64(samples.attribute(caption, "x")) + length <= F64(panel_width)
+}
+
 test "only the jug that ends up with the target is gold" {
   picture = draw(samples.week_of(samples.shortcut()))
   expect picture.count("fill=\"{svg.gold}\"") == 1

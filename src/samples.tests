@@ -21,8 +21,11 @@ pub fn week_of(riddle: Riddle) -> Week {
 
 // Returns the height of the water in each jug that a picture draws, in order.
 pub fn water_heights(picture: Str) -> List<Int> {
-  picture.split_text(`class="water"`).list()[1..].map(element => {
-    (_, some(rest)) = element.cut_text(`height="`) else panic("water has a height")
-    rest.cut('"').0.to_int() else panic("a height is a whole number")
-  })
+  picture.split_text(`class="water"`).list()[1..].map(element => attribute(element, "height"))
+}
+
+// Returns the first attribute that has this name, as a whole number.
+pub fn attribute(element: Str, name: Str) -> Int {
+  (_, some(rest)) = element.cut_text(" {name}=\"") else panic("the element has that attribute")
+  rest.cut('"').0.to_int() else panic("it's a whole number")
 }

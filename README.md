@@ -29,7 +29,8 @@ The proofs stop at the riddle that's found, before it's put into words or drawn.
 
 ## What's only tested
 - That the words say what was found. test/audit.py solves five whole calendars again from their printed words, and checks each answer, each routine and each reason why a riddle is impossible. It also checks that a routine that refills first still takes twice the answer's moves.
-- That the pictures agree with the words. The audit reads those calendars' pictures by where each shape is on the page. It checks each jug's outline, water, color and labels, where each arrow starts and ends, the order and captions of the panels, the rows of blocks, the number line and the card's signs, and that a card says nothing about its answer. Nothing checks that text fits its space, which depends on the font.
+- That the pictures agree with the words. The audit reads those calendars' pictures by where each shape is on the page. It checks each jug's outline, water, color and labels, where each arrow starts and ends, the order and captions of the panels, the rows of blocks, the number line and the card's signs, and that a card says nothing about its answer.
+- That every text in those pictures stays on the paper and in its panel, and clear of other text and drawings. It's measured in DejaVu Sans, which is wider than the Helvetica or Arial that the pictures ask for.
 - That every week of the year gets a riddle, and that no seed can leave a week with fewer than six sets of jugs to choose from.
 - The sizes of the jugs, and the mix of conditions and of impossible riddles.
 - That a calendar stays the same between runs and, for four weeks of 2027, between versions.

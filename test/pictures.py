@@ -1,9 +1,12 @@
 """Reads an SVG picture for audit.py as a person would: by where each shape ends up on the page, and
 not by its place in the file."""
+import itertools
 import math
 import re
 import xml.etree.ElementTree as ElementTree
 from collections import namedtuple
+
+import font
 
 INK, GRAY, RED = "#24323f", "#6b7680", "#c2432e"
 BLUE, DEEP_BLUE, GOLD = "#62b6e2", "#17638f", "#f4b73f"
@@ -32,6 +35,16 @@ def corners(path):
     return points
 
 
+class Box(namedtuple("Box", "left top right bottom")):
+    def contains(self, other):
+        return (self.left <= other.left and other.right <= self.right
+                and self.top <= other.top and other.bottom <= self.bottom)
+
+    def overlaps(self, other):
+        return (self.left < other.right and other.left < self.right
+                and self.top < other.bottom and other.top < self.bottom)
+
+
 class Shape:
     def __init__(self, element, origin, zoom):
         self.tag, self.text, self.get = element.tag.split("}")[1], element.text, element.get
@@ -50,6 +63,19 @@ class Shape:
     def encloses(self, other):
         low, high = self.points
         return all(low.x <= x <= high.x and low.y <= y <= high.y for x, y in other.points)
+
+    def box(self):
+        """Returns the space that the shape takes up, leaving out the bulge of a path's curves."""
+        if self.tag == "text":
+            size = int(self.get("font-size")) * self.zoom
+            width = font.width(self.text, size, int(self.get("font-weight")))
+            left = self.x - width * {"start": 0, "middle": 0.5, "end": 1}[self.get("text-anchor")]
+            top = self.y - font.ASCENT * size
+            return Box(left, top, left + width, top + size)
+        xs, ys = zip(*self.points)
+        reach = (float(self.get("r", 0)) + float(self.get("stroke-width", 0)) / 2) * self.zoom
+        sideways = 0 if self.get("stroke-dasharray") else reach  # A row of blocks has square ends.
+        return Box(min(xs) - sideways, min(ys) - reach, max(xs) + sideways, max(ys) + reach)
 
 
 def shapes_in(group, origin=Point(0, 0), zoom=1):
@@ -70,7 +96,9 @@ def read(path):
     assert paper.points == [(0, 0), (int(root.get("width")), int(root.get("height")))]
     assert root.get("viewBox") == f"0 0 {root.get('width')} {root.get('height')}"
     assert all(paper.encloses(shape) for shape in shapes)
-    return Scene(sorted(shapes, key=lambda shape: (shape.y, shape.x)))
+    scene = Scene(sorted(shapes, key=lambda shape: (shape.y, shape.x)))
+    scene.check_text_fits(paper)
+    return scene
 
 
 class Scene:
@@ -85,6 +113,20 @@ class Scene:
 
     def texts(self):
         return [shape.text for shape in self.find("text")]
+
+    def check_text_fits(self, paper):
+        """All text is on the paper, is wholly in or out of each panel and round sign, and touches
+        no other text and no drawing. Only a crossed-out number may have a line through it."""
+        frames = [shape.box() for shape in self.find("rect", fill="white") + self.find("circle")]
+        drawings = [shape.box() for shape in self.find("path", opacity=None) + self.waters()]
+        texts = [(text.text, text.box()) for text in self.find("text")]
+        for words, box in texts:
+            assert paper.box().contains(box), f"{words!r} runs off the paper"
+            assert all(frame.contains(box) for frame in frames if frame.overlaps(box)), \
+                f"{words!r} runs out of its frame"
+            assert not any(map(box.overlaps, drawings)), f"{words!r} runs into a drawing"
+        for (words, box), (other_words, other) in itertools.combinations(texts, 2):
+            assert not box.overlaps(other), f"{words!r} runs into {other_words!r}"
 
     def panels(self):
         panels = [Scene([shape for shape in self.shapes if frame.encloses(shape)])

@@ -146,7 +146,7 @@ fn add_panels(edit sheet: Sheet, panels: [Panel], scene_height: Int) {
     for column, panel in row {
       parts.push(svg.shifted(column * (panel_width + gap), 0, [
         frame,
-        svg.text(12, 24, panel.caption, :caption, svg.ink),
+        svg.text(12, 24, panel.caption, :panel, svg.ink),
         svg.shifted(panel_width / 2, floor, panel.scene),
       ]))
     }

@@ -18,6 +18,7 @@ pub table Style | size: Int | weight: Int | family: Str {
   body          | 17        | 400         | "Helvetica, Arial, sans-serif"
   strong        | 17        | 700         | "Helvetica, Arial, sans-serif"
   caption       | 14        | 700         | "Helvetica, Arial, sans-serif"
+  panel         | 14        | 400         | "Helvetica, Arial, sans-serif"
   small         | 12        | 400         | "Helvetica, Arial, sans-serif"
 }
 

@@ -14,7 +14,7 @@ The same year and seed always give the same calendar, in about a second. `--out`
 - `2027-W07-riddle.svg` poses the riddle.
 - `2027-W07-key.svg` draws the water levels after each move, and compares the answer with the obvious routine. For an impossible riddle, it shows which amounts can be reached.
 
-It exits with 2 for a wrong command line, and with 1 if it can't write its output.
+It exits with 2 for a wrong command line, and with 1 if it can't write its output. A closed pipe, as with `| head`, ends it quietly with 141.
 
 ## What's proved
 - A pour stops only when one jug is empty or the other is full, and spills nothing. Water never appears without a tap, or disappears where waste is forbidden.

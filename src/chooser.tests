@@ -1,6 +1,10 @@
+import ./samples
+
 const longest_year = 53
 
 fn sealed(sizes: List<Int>) -> Setup { Setup { sizes, conditions: :sealed } }
+
+fn tap_only(sizes: List<Int>) -> Setup { Setup { sizes, conditions: :tap_only } }
 
 // Divides out the common factor, which is another way to tell that two sets of jugs are alike.
 fn in_lowest_terms(sizes: [Int]) -> List<Int> {
@@ -15,6 +19,17 @@ test "jugs are in proportion if they're scaled by any fraction, in any order" {
   expect is_in_proportion(sealed([15, 9, 6]), sealed([4, 10, 6]))
   expect not is_in_proportion(sealed([8, 5, 3]), sealed([16, 10, 7]))
   expect not is_in_proportion(sealed([8, 5, 3]), sealed([9, 8, 5, 3]))
+}
+
+test "jugs whose best riddle repeats an earlier answer are skipped" {
+  (earlier, repeat) = each(
+    (samples.find([24, 14, 3], :tap_only, :surprising, 22), tap_only([23, 14, 3])),
+    (samples.find([23, 16, 10], :drain_only, :surprising, 20), sealed([23, 16, 10, 5])),
+  )
+  worse = tap_only([18, 13, 3])
+  var rng = random.new(1)
+  expect best_of_shortlist([repeat, worse], :surprising, [], edit rng).setup == repeat
+  expect best_of_shortlist([repeat, worse], :surprising, [earlier], edit rng).setup == worse
 }
 
 // Each week looks through all of its jugs if it has to, so this shows that no seed can run out, and

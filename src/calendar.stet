@@ -2,6 +2,7 @@
 import random
 import time { Date }
 import ./chooser
+import ./repeats { share_answer }
 import ./riddle { Riddle }
 
 pub type Year = Int where 1 <= it <= 9999
@@ -14,6 +15,13 @@ pub fn make(year: Year, seed: Int) -> List<Week> {
   claim every later in 0..result.size {
     every earlier in 0..later {
       not chooser.are_scaled(result[earlier].riddle.setup, result[later].riddle.setup)
+    }
+  }
+
+  // No week has an earlier week's answer, scaled or not.
+  claim every later in 0..result.size {
+    every earlier in 0..later {
+      not share_answer(result[earlier].riddle, result[later].riddle)
     }
   }
 

@@ -1,6 +1,7 @@
 // Chooses a run of riddles that are varied, as good as can be found, and never the same twice.
 import random { Rng }
 import ./jugs { Conditions, Setup }
+import ./repeats { share_answer }
 import ./riddle { Kind, Riddle, is_for, merit }
 
 // A 2-liter jug would win far too many weeks, just by making the routine crawl.
@@ -20,6 +21,11 @@ pub fn choose(count: Size, edit rng: Rng) -> List<Riddle> {
   // No riddle's jugs are an earlier one's scaled by any fraction, whatever order they stand in.
   claim every later in 0..result.size {
     every earlier in 0..later { not are_scaled(result[earlier].setup, result[later].setup) }
+  }
+
+  // No riddle has an earlier one's answer, scaled or not.
+  claim every later in 0..result.size {
+    every earlier in 0..later { not share_answer(result[earlier], result[later]) }
   }
 
   claim every found in result { has_best_target(found) }

@@ -8,6 +8,7 @@ import os
 import re
 import subprocess
 import sys
+from fractions import Fraction
 
 import pictures
 from pictures import BLUE, DEEP_BLUE, GOLD, GRAY, OUTSIDE, RED, Badge
@@ -154,6 +155,12 @@ def check_solution(riddle, answer, table, key):
                           ("Obvious routine", routine_length, f"{routine_length} moves")]
 
 
+def gist(riddle, table):
+    """Returns the amounts that each move leaves, as shares of the target, whatever jugs they're in."""
+    rows = [numbers(row)[-len(riddle.sizes):] for row in table.splitlines()[2:]]
+    return [sorted(Fraction(level, riddle.target) for level in row if level) for row in rows]
+
+
 def check_impossible(riddle, answer, key):
     fewest, reachable = riddle.explore()
     assert riddle.target not in fewest
@@ -206,7 +213,7 @@ def check_calendar(year, seed):
     questions = [week.split("\n\n")[0] + "\n" for week in weeks]
     assert subprocess.check_output(command, text=True) == "\nWeek ".join([rules, *questions])
 
-    riddles, impossible_weeks = [], []
+    riddles, impossible_weeks, gists = [], [], []
     for number, week in enumerate(weeks, 1):
         print(f"checking week {number} of {year}, with seed {seed}")
         heading, rest = f"Week {week}".split("\n", 1)
@@ -228,6 +235,8 @@ def check_calendar(year, seed):
             check_impossible(riddle, answer, key)
         else:
             check_solution(riddle, answer, table[0], key)
+            assert gist(riddle, table[0]) not in gists, "an earlier week has the same answer"
+            gists.append(gist(riddle, table[0]))
 
     check_mix(riddles, impossible_weeks)
 
@@ -235,6 +244,7 @@ def check_calendar(year, seed):
 arguments = [int(word) for word in sys.argv[1:]] or [
     2026, 0, 2027, 0, 1, -2**63, 9999, 2**63 - 1,
     2027, 4,  # In week 47, a routine that refills first is quicker than the stated count.
+    2027, 162,
 ]
 for year, seed in zip(arguments[::2], arguments[1::2]):
     check_calendar(year, seed)

@@ -2,7 +2,6 @@
 
 ## Open questions about the spec
 - **Does "an earlier riddle" include last year's?** Taken as no: each calendar is made alone. So a reader who buys one every year meets repeats. From 2027 to 2037, 2 to 8 riddles a year are just the same as one from the year before, such as week 24 of 2026 and week 23 of 2027. Skipping them would change most calendars.
-- **Is a riddle new if it only adds a jug that the answer never touches?** Taken as yes, since its jugs and conditions differ. In about 1 calendar in 60, two weeks then have the same target and the same answer, move for move, such as weeks 16 and 18 of 2027 with seed 162. Skipping the second would change just those calendars.
 - **What is "the obvious routine"?** Taken as: pick two jugs, and keep pouring the first into the second, refilling the first when it's empty and clearing the second when it's full. Every choice of jugs is tried and the quickest counts, so a riddle isn't called surprising just because the routine was run the wrong way round.
 - **If the first jug is empty just as the second is full, which comes first?** The second is cleared first, and the answer says so. For 5 of the 4,775 solvable riddles that can be posed, refilling first would beat the stated count, though it still takes twice the answer's moves. One is 20 liters from jugs of 23, 15, 10 and 8, in 12 moves and not 17. Counting both orders would also admit 155 more riddles, and so change the calendar that a year and seed give.
 - **Is a riddle surprising if the routine never solves it?** Taken as no, since there'd be no count to compare with. That leaves out 5,613 riddles of 5 to 11 moves, which is more than the 4,775 that are used. Admitting them would need a rating and words of their own, and would change every calendar.
@@ -15,8 +14,9 @@
 3. Nobody can beat the stated number of moves.
 4. Nobody can solve a riddle that's called impossible, and its key lists exactly the amounts that can be reached.
 5. No riddle merely scales up an earlier one.
-6. Every week of the year gets a riddle. A few are impossible, and on the rest the obvious routine takes much longer than the answer.
+6. Every week of the year gets a riddle, whatever the seed. A few are impossible, and on the rest the obvious routine takes much longer than the answer.
 7. The key draws the same pours and levels as the answer.
+8. No two weeks of a calendar have the same answer, scaled or not.
 
 ## Other rules
 - A riddle is solved when any one jug holds exactly the target. A fill, a pour and an emptying each count as one move.
@@ -28,4 +28,6 @@
 - Weeks 1 to 4, 5 to 8 and so on each have all four conditions. A drain may be on offer and yet be no help.
 - Each 13 weeks have one impossible riddle, which is never their first or last.
 - Jugs that are in proportion with an earlier week's are skipped, even with another target or other conditions.
+- Two solvable riddles have the same answer if they have the same target and number of moves, and their printed answers leave the same amounts of water after each move, or if one's target and amounts are the other's scaled by one fraction. Which jugs hold the amounts, their sizes, the conditions and the empty jugs don't matter. Impossible riddles aren't compared.
+- Jugs whose best riddle has an earlier week's answer are skipped too. Where targets tie for best, one is drawn, and that one decides. Skipped jugs don't count among the six.
 - The year is from 1 to 9999. `--out` makes its folder if it's missing, and replaces pictures of the same name.

@@ -1,7 +1,7 @@
 // Chooses a run of riddles that are varied, as good as can be found, and never the same twice.
 import random { Rng }
 import ./jugs { Conditions, Setup }
-import ./repeats { share_answer }
+import ./repeats { is_repeat, share_answer }
 import ./riddle { Kind, Riddle, is_for, merit }
 
 // A 2-liter jug would win far too many weeks, just by making the routine crawl.
@@ -62,21 +62,24 @@ fn deal_kinds(count: Size, edit rng: Rng) -> List<Kind> {
 }
 
 fn best_new_riddle(conditions: Conditions, kind: Kind, earlier: [Riddle], edit rng: Rng) -> Riddle {
-  claim is_new(result.setup, earlier) and has_best_target(result)
+  claim is_new(result.setup, earlier) and has_new_answer(result, earlier)
+  claim has_best_target(result)
 
   var setups = all_setups(conditions)
   rng.shuffle(edit setups)
   best_of_shortlist(setups, kind, earlier, edit rng)
 }
 
-// The shortlist is the first few of these sets of jugs that are new and pose a riddle of this kind.
+// The shortlist is the first few of these sets of jugs that are new, and whose best riddle of this
+// kind has a new answer.
 fn best_of_shortlist(setups: [Setup], kind: Kind, earlier: [Riddle], edit rng: Rng) -> Riddle {
-  claim is_new(result.setup, earlier) and has_best_target(result)
+  claim is_new(result.setup, earlier) and has_new_answer(result, earlier)
+  claim has_best_target(result)
   claim any setup in setups { is_for(result, setup, kind) }
 
   // None of the first six candidates poses a better riddle.
   claim every at, setup in setups {
-    if is_new(setup, earlier)
+    if is_never_skipped(setup, kind, earlier)
         and setups[..at].count(before => is_candidate(before, kind, earlier)) < 6 {
       is_unbeaten(result, setup, kind)
     }
@@ -85,21 +88,24 @@ fn best_of_shortlist(setups: [Setup], kind: Kind, earlier: [Riddle], edit rng: R
   var shortlist = List<Riddle>()
   for done, setup in setups {
     invariant shortlist.size < 6
-      and shortlist.size == setups[..done].count(before => is_candidate(before, kind, earlier))
+      and shortlist.size <= setups[..done].count(before => is_candidate(before, kind, earlier))
     invariant every listed in shortlist {
       is_new(listed.setup, earlier)
+        and has_new_answer(listed, earlier)
         and has_best_target(listed)
         and any tried in setups { is_for(listed, tried, kind) }
     }
 
     invariant every tried in setups[..done] {
-      if is_candidate(tried, kind, earlier) {
+      if is_never_skipped(tried, kind, earlier) and poses_riddle(tried, kind) {
         any listed in shortlist { is_unbeaten(listed, tried, kind) }
       }
     }
 
     if earlier.any(other => is_in_proportion(other.setup, setup)) { continue }
-    if best_for(setup, kind, edit rng) is some(best) { shortlist.push(best) }
+    best = best_for(setup, kind, edit rng) else continue
+    if earlier.any(other => is_repeat(other, best)) { continue }
+    shortlist.push(best)
     if shortlist.size == shortlist_size { break }
   }
 
@@ -108,7 +114,7 @@ fn best_of_shortlist(setups: [Setup], kind: Kind, earlier: [Riddle], edit rng: R
 
 fn best_for(setup: Setup, kind: Kind, edit rng: Rng) -> Riddle? {
   claim (result is not none) == poses_riddle(setup, kind)
-  claim if result is some(best) { is_for(best, setup, kind) and is_unbeaten(best, setup, kind) }
+  claim if result is some(best) { is_best_for(best, setup, kind) }
 
   var riddles = riddle.all_for(setup, kind)
   rng.shuffle(edit riddles)  // Otherwise a tie would always go to the smallest target.
@@ -165,12 +171,30 @@ spec fn is_new(setup: Setup, earlier: [Riddle]) -> Bool {
   every other in earlier { not are_scaled(other.setup, setup) }
 }
 
+spec fn has_new_answer(found: Riddle, earlier: [Riddle]) -> Bool {
+  every other in earlier { not share_answer(other, found) }
+}
+
 spec fn poses_riddle(setup: Setup, kind: Kind) -> Bool {
   any other: Riddle { is_for(other, setup, kind) }
 }
 
+// Jugs can have several best riddles, with targets or solutions that tie. They're a candidate if
+// any of those has a new answer, and they're never skipped if all do.
 spec fn is_candidate(setup: Setup, kind: Kind, earlier: [Riddle]) -> Bool {
-  is_new(setup, earlier) and poses_riddle(setup, kind)
+  is_new(setup, earlier) and any best: Riddle {
+    is_best_for(best, setup, kind) and has_new_answer(best, earlier)
+  }
+}
+
+spec fn is_never_skipped(setup: Setup, kind: Kind, earlier: [Riddle]) -> Bool {
+  is_new(setup, earlier) and every best: Riddle {
+    if is_best_for(best, setup, kind) { has_new_answer(best, earlier) }
+  }
+}
+
+spec fn is_best_for(found: Riddle, setup: Setup, kind: Kind) -> Bool {
+  is_for(found, setup, kind) and is_unbeaten(found, setup, kind)
 }
 
 // Whether no riddle of this kind that these jugs could pose is better than the chosen one.

@@ -32,15 +32,49 @@ test "jugs whose best riddle repeats an earlier answer are skipped" {
   expect best_of_shortlist([repeat, worse], :surprising, [earlier], edit rng).setup == worse
 }
 
-// Each week looks through all of its jugs if it has to, so this shows that no seed can run out, and
-// that even the last week has six sets to choose from.
+test "jugs that are skipped for their answer don't count among the six, or pose their second best" {
+  earlier = samples.find([24, 14, 3], :tap_only, :surprising, 22)
+  repeat = tap_only([23, 14, 3])
+  poor = tap_only([11, 8, 3])
+  good = tap_only([18, 13, 3])
+  expect riddle.all_for(repeat, :surprising).size > 1
+  var rng = random.new(1)
+  sixth = [repeat, poor, poor, poor, poor, poor, good]
+  seventh = [repeat, poor, poor, poor, poor, poor, poor, good]
+  expect best_of_shortlist(sixth, :surprising, [earlier], edit rng).setup == good
+  expect best_of_shortlist(seventh, :surprising, [earlier], edit rng).setup == poor
+}
+
+test "where two targets tie, the jugs are skipped just if the one that's drawn is a repeat" {
+  earlier = samples.find([19, 7, 3], :tap_only, :surprising, 17)
+  tied = tap_only([22, 7, 3])
+  poor = tap_only([11, 8, 3])
+  var targets = Set<Int>()
+  for seed in 0..10 {
+    var rng = random.new(seed), same_rng = random.new(seed)
+    drawn = best_for(tied, :surprising, edit same_rng) else panic("these jugs pose two riddles")
+    chosen = best_of_shortlist([tied, poor], :surprising, [earlier], edit rng)
+    expect chosen.setup == if drawn.target == 17 { poor } else { tied }
+    targets.add(drawn.target)
+  }
+
+  expect targets == Set.of([17, 20])
+}
+
+// This counts sets of jugs that share no proportions and no answers. An earlier week can rule out
+// only two of them, one by its jugs and one by its answer. Each week looks through all of its jugs
+// if it has to, so no seed can run out, and even the last week has six sets to choose from.
 test "every kind of week has enough different jugs for a whole year" {
   conditions = each(Conditions.all)
   kind = each(Kind.all)
-  needed = longest_year - 1 + 6
-  var shapes = Set<List<Int>>()
+  needed = 2 * (longest_year - 1) + 6
+  var shapes = Set<List<Int>>(), posed = List<Riddle>()
   for setup in all_setups(conditions) {
-    if not riddle.all_for(setup, kind).is_empty() { shapes.add(in_lowest_terms(setup.sizes)) }
+    riddles = riddle.all_for(setup, kind)
+    if riddles.is_empty() or shapes.has(in_lowest_terms(setup.sizes)) { continue }
+    if riddles.any(found => posed.any(other => is_repeat(other, found))) { continue }
+    shapes.add(in_lowest_terms(setup.sizes))
+    posed.append(riddles)
     if shapes.size == needed { break }
   }
 

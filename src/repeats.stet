@@ -2,6 +2,37 @@
 import ./jugs { played }
 import ./riddle { Riddle }
 
+pub fn is_repeat(a: Riddle, b: Riddle) -> Bool {
+  claim result == share_answer(a, b)
+
+  :solved(ours) = a.answer else return false
+  :solved(theirs) = b.answer else return false
+  if ours.moves.size != theirs.moves.size { return false }
+  our_history = a.setup.replay(ours.moves)
+  their_history = b.setup.replay(theirs.moves)
+  for count in 1..our_history.size {
+    if not are_alike(our_history[count], a.target, their_history[count], b.target) { return false }
+  }
+
+  true
+}
+
+// Multiplies each side by the other's target, which brings them to the same scale.
+fn are_alike(ours: [Int], our_target: Int, theirs: [Int], their_target: Int) -> Bool {
+  claim result
+    == is_permutation(amounts_times(ours, their_target), amounts_times(theirs, our_target))
+
+  sorted_amounts(ours, their_target) == sorted_amounts(theirs, our_target)
+}
+
+fn sorted_amounts(levels: [Int], factor: Int) -> List<Int> {
+  claim result.is_sorted() and is_permutation(result, amounts_times(levels, factor))
+
+  amounts = levels.filter(level => level > 0).map(level => level * factor)
+  prove amounts == amounts_times(levels, factor)
+  amounts.sorted()
+}
+
 // Whether both are solvable in as many moves, and each move leaves the same amounts of water once
 // they're scaled by the fraction that turns one target into the other.
 pub spec fn share_answer(a: Riddle, b: Riddle) -> Bool {

@@ -21,6 +21,11 @@ test "a third jug can offer a shortcut that the routine misses" {
   expect Survey.of(setup).shortest(15)?.size == 6
 }
 
+test "a routine that refills first counts if it's quicker" {
+  quickest = quickest_by_amount(Setup { sizes: [23, 15, 10, 8], conditions: :sealed })
+  expect quickest[20].move_count == 12
+}
+
 type SmallSize = Int where 1 <= it <= 9
 
 test "with two jugs, a tap and a drain, nothing beats the routine" (a: SmallSize, b: SmallSize) {

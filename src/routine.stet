@@ -4,11 +4,14 @@
 import ./jugs { Levels, Move, Setup, all_allowed, fits, is_allowed, measures, moved, played }
 
 pub data Routine {
-  scoop: Int,     // the jug that's poured
-  receiver: Int,  // the jug that it's poured into
-  source: Int?,   // the jug that refills the scoop, or none for the tap
-  sink: Int?,     // the jug that the receiver is cleared into, or none for the drain
+  scoop: Int,                  // the jug that's poured
+  receiver: Int,               // the jug that it's poured into
+  source: Int?,                // the jug that refills the scoop, or none for the tap
+  sink: Int?,                  // the jug that the receiver is cleared into, or none for the drain
+  refill_comes: Turn = :last,  // when the scoop is empty just as the receiver is full
 }
+
+pub type Turn = first | last
 
 // A routine, and how many moves it takes to measure some amount.
 pub data Attempt { routine: Routine, move_count: Int }
@@ -167,13 +170,23 @@ fn helpers(setup: Setup, scoop: Int, receiver: Int, has_plumbing: Bool) -> List<
 // The routine again, in the terms that the claims use.
 
 // A right answer is a routine that measures the amount in just the moves that are stated, and that
-// no routine beats. It's none if no routine measures the amount, however long it's kept up.
+// no routine is preferred to. It's none if no routine measures the amount, however long it's kept
+// up.
 pub spec fn is_quickest(setup: Setup, amount: Int, answer: Attempt?) -> Bool {
   match answer {
     some(attempt) => works(setup, attempt, amount) and every other: Attempt {
-      if works(setup, other, amount) { attempt.move_count <= other.move_count }
+      if works(setup, other, amount) { is_no_worse(attempt, other) }
     }
     none => every other: Attempt { not works(setup, other, amount) }
+  }
+}
+
+// The quicker of two routines is preferred, and in a tie, one that refills last.
+spec fn is_no_worse(attempt: Attempt, other: Attempt) -> Bool {
+  if attempt.routine.refill_comes is :first and other.routine.refill_comes is :last {
+    attempt.move_count < other.move_count
+  } else {
+    attempt.move_count <= other.move_count
   }
 }
 
@@ -185,7 +198,7 @@ pub spec fn works(setup: Setup, attempt: Attempt, amount: Int) -> Bool {
 }
 
 // Any two jugs make a routine, with any allowed way to refill one and to clear the other that
-// doesn't just pour between the two.
+// doesn't just pour between the two. The refill may come first or last.
 pub spec fn is_routine(setup: Setup, routine: Routine) -> Bool {
   is_allowed(setup, :pour(routine.scoop, routine.receiver))
     and is_allowed(setup, refill(routine))
@@ -205,6 +218,7 @@ pub spec fn moves_of(setup: Setup, routine: Routine, count: Int) -> [Move] {
 }
 
 spec fn move_due(setup: Setup, routine: Routine, levels: [Int]) -> Move {
+  if routine.refill_comes is :first and levels.get(routine.scoop) == 0 { return refill(routine) }
   if levels.get(routine.receiver) == setup.sizes.get(routine.receiver) { return clearing(routine) }
   if levels.get(routine.scoop) == 0 { return refill(routine) }
   :pour(routine.scoop, routine.receiver)

@@ -62,7 +62,7 @@ class Riddle:
                 fewest.setdefault(amount, count)
             latest = {self.pour(levels, *move) for levels in latest for move in self.moves} - seen
 
-    def routine_length(self, scoop, receiver, source, sink, refills_first=False):
+    def routine_length(self, scoop, receiver, source, sink, refills_first):
         levels, seen = self.start, set()
         while self.target not in levels:
             if levels in seen:
@@ -77,7 +77,7 @@ class Riddle:
                 levels = self.pour(levels, scoop, receiver)
         return len(seen)
 
-    def best_routine_length(self, refills_first=False):
+    def best_routine_length(self, refills_first):
         return min(self.routine_length(scoop, receiver, source, sink, refills_first)
                    for scoop, receiver in itertools.permutations(range(len(self.sizes)), 2)
                    for source, filled in self.moves if filled == scoop and source != receiver
@@ -147,10 +147,12 @@ def check_solution(riddle, answer, table, key):
     assert [panel.flow(max(riddle.sizes)) for panel in panels] == moves
 
     parts = re.search(r"pouring (.*?) into (.*?), refill (.*?) whenever .* second (.*)", answer)
-    assert routine_length == riddle.routine_length(*map(riddle.jug, parts.groups()))
-    assert routine_length == riddle.best_routine_length() >= 2 * stated
-    assert answer.endswith("If both are due at once, the refill comes last.")
-    assert riddle.best_routine_length(refills_first=True) >= 2 * stated
+    first, last = (riddle.best_routine_length(refills_first) for refills_first in (True, False))
+    assert routine_length == min(first, last), "the stated count isn't the best routine's"
+    assert routine_length >= 2 * stated
+    assert routine_length == riddle.routine_length(*map(riddle.jug, parts.groups()), first < last)
+    turn = "first" if first < last else "last"
+    assert answer.endswith(f"If both are due at once, the refill comes {turn}.")
     assert key.bars() == [("This answer", stated, f"{stated} moves"),
                           ("Obvious routine", routine_length, f"{routine_length} moves")]
 

@@ -3,7 +3,6 @@
 ## Open questions about the spec
 - **Does "an earlier riddle" include last year's?** Taken as no: each calendar is made alone. So a reader who buys one every year meets repeats. From 2027 to 2037, 2 to 8 riddles a year are just the same as one from the year before, such as week 24 of 2026 and week 23 of 2027. Skipping them would change most calendars.
 - **What is "the obvious routine"?** Taken as: pick two jugs, and keep pouring the first into the second, refilling the first when it's empty and clearing the second when it's full. Every choice of jugs is tried and the quickest counts, so a riddle isn't called surprising just because the routine was run the wrong way round.
-- **If the first jug is empty just as the second is full, which comes first?** The second is cleared first, and the answer says so. For 5 of the 4,775 solvable riddles that can be posed, refilling first would beat the stated count, though it still takes twice the answer's moves. One is 20 liters from jugs of 23, 15, 10 and 8, in 12 moves and not 17. Counting both orders would also admit 155 more riddles, and so change the calendar that a year and seed give.
 - **Is a riddle surprising if the routine never solves it?** Taken as no, since there'd be no count to compare with. That leaves out 5,613 riddles of 5 to 11 moves, which is more than the 4,775 that are used. Admitting them would need a rating and words of their own, and would change every calendar.
 - **Where is the number of moves stated?** In the answer and the key only. In the question it would give the impossible riddles away.
 - **What is a week?** An ISO 8601 week, so some years need 53 riddles.
@@ -17,12 +16,14 @@
 6. Every week of the year gets a riddle, whatever the seed. A few are impossible, and on the rest the obvious routine takes much longer than the answer.
 7. The key draws the same pours and levels as the answer.
 8. No two weeks of a calendar have the same answer, scaled or not.
+9. No obvious routine, in either order, beats the count that an answer states, and the routine that it names takes just that many moves.
 
 ## Other rules
 - A riddle is solved when any one jug holds exactly the target. A fill, a pour and an emptying each count as one move.
 - With a tap, the jugs start empty. Without one, the largest starts full.
 - Jugs hold 3 to 24 liters, and no two in a riddle are the same size. There are four if there's neither a tap nor a drain, and otherwise three.
 - "Much longer" means at least twice as many moves. A solution has 5 to 11 moves.
+- When the first jug is empty just as the second is full, a routine either always refills first or always refills last. The quickest routine of either order gives the stated count, the rating and the "twice as many" test. One that refills first is named only if it's quicker than all that refill last, and the answer and the key say which it is.
 - Where the routine has no tap or no drain, or does better without, a spare jug stands in for it.
 - Each week takes the best riddle from six sets of jugs: the one that saves the most moves or, if it's impossible, the one whose jugs can measure the largest share, in whole percent, of the amounts from 1 liter to the largest jug's size.
 - Weeks 1 to 4, 5 to 8 and so on each have all four conditions. A drain may be on offer and yet be no help.

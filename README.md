@@ -20,7 +20,7 @@ It exits with 2 for a wrong command line, and with 1 if it can't write its outpu
 - A pour stops only when one jug is empty or the other is full, and spills nothing. Water never appears without a tap, or disappears where waste is forbidden.
 - Each riddle's solution keeps its conditions and leaves the target in a jug, and no shorter sequence of moves does. It has 5 to 11 moves.
 - No sequence of moves, however long, solves an impossible riddle. Its target does fit in a jug. Its list of the amounts that can be measured is exact, as is the fewest moves for each.
-- The obvious routine that an answer names keeps the conditions, and measures the target in just the stated moves. That's at least twice the solution's, and no other choice of jugs for the routine is quicker. This is about the routine as NOTES.md defines it, where the refill comes last.
+- The obvious routine that an answer names keeps the conditions, and measures the target in just the stated moves. That's at least twice the solution's, and no routine is quicker, with any choice of jugs, whether it always refills first or always last. One that refills first is named only if it's quicker than all that refill last.
 - No week's jugs are an earlier week's scaled up or down, in any order.
 - No two weeks of a calendar have the same answer, scaled or not, as NOTES.md defines it.
 - No other target would give a week's jugs and conditions a better riddle of the same kind, solvable or impossible, by the rating in NOTES.md.
@@ -29,7 +29,7 @@ It exits with 2 for a wrong command line, and with 1 if it can't write its outpu
 The proofs stop at the riddle that's found, before it's put into words or drawn. They're about runs that finish, and don't rule out a crash or an endless loop.
 
 ## What's only tested
-- That the words say what was found. test/audit.py solves six whole calendars again from their printed words, and checks each answer, each routine and each reason why a riddle is impossible, and that no answer is printed twice. It also checks that a routine that refills first still takes twice the answer's moves.
+- That the words say what was found. test/audit.py solves six whole calendars again from their printed words, and checks each answer, each routine and each reason why a riddle is impossible, and that no answer is printed twice.
 - That the pictures agree with the words. The audit reads those calendars' pictures by where each shape is on the page. It checks each jug's outline, water, color and labels, where each arrow starts and ends, the order and captions of the panels, the rows of blocks, the number line and the card's signs, and that a card says nothing about its answer.
 - That every text in those pictures stays on the paper and in its panel, and clear of other text and drawings. It's measured in DejaVu Sans, which is wider than the Helvetica or Arial that the pictures ask for.
 - That every week of the year gets a riddle, and that no seed can leave a week with fewer than six sets of jugs to choose from.

@@ -14,6 +14,13 @@ test "a surprising riddle is rated by the moves that it saves" {
   expect riddle.appeal() == 18 - 6
 }
 
+test "a riddle is posed even if only a routine that refills first solves it" {
+  riddles = all_for(Setup { sizes: [19, 14, 6], conditions: :drain_only }, :surprising)
+  riddle = riddles.first_where(found => found.target == 18) else panic("18 should be a target")
+  expect riddle.answer is :solved(solution) and solution.obvious.routine.refill_comes == :first
+  expect riddle.appeal() == 24 - 7
+}
+
 test "jugs that the routine handles well pose no riddle" {
   expect all_for(Setup { sizes: [5, 3], conditions: :tap_and_drain }, :surprising).is_empty()
   expect all_for(Setup { sizes: [8, 5, 3], conditions: :sealed }, each(Kind.all)).is_empty()

@@ -1,14 +1,14 @@
 // The obvious routine, which a good riddle's answer beats by a long way: keep pouring one jug into
 // another, refill the first when it's empty, and clear the second when it's full. If both are due,
-// the refill comes last.
+// a routine either always refills first or always refills last.
 import ./jugs { Levels, Move, Setup, all_allowed, fits, is_allowed, measures, moved, played }
 
 pub data Routine {
-  scoop: Int,                  // the jug that's poured
-  receiver: Int,               // the jug that it's poured into
-  source: Int?,                // the jug that refills the scoop, or none for the tap
-  sink: Int?,                  // the jug that the receiver is cleared into, or none for the drain
-  refill_comes: Turn = :last,  // when the scoop is empty just as the receiver is full
+  scoop: Int,          // the jug that's poured
+  receiver: Int,       // the jug that it's poured into
+  source: Int?,        // the jug that refills the scoop, or none for the tap
+  sink: Int?,          // the jug that the receiver is cleared into, or none for the drain
+  refill_comes: Turn,  // when the scoop is empty just as the receiver is full
 }
 
 pub type Turn = first | last
@@ -30,14 +30,14 @@ pub fn quickest_by_amount(setup: Setup) -> Map<Int, Attempt> {
 
   prove every other: Attempt {
     if is_routine(setup, other.routine) and other.move_count >= 0 {
-      has_within(quickest, levels_after(setup, other.routine, other.move_count), other.move_count)
+      is_matched(quickest, levels_after(setup, other.routine, other.move_count), other)
     }
   }
 
   prove every amount: Int {
     every other: Attempt {
       if works(setup, other, amount) {
-        quickest.get(amount) is some(best) and best.move_count <= other.move_count
+        quickest.get(amount) is some(best) and is_no_worse(best, other)
       }
     }
   }
@@ -45,7 +45,7 @@ pub fn quickest_by_amount(setup: Setup) -> Map<Int, Attempt> {
   quickest
 }
 
-// Follows one routine, and records it for each amount that it measures sooner than any before it.
+// Follows one routine, and records it for each amount where it beats all those before it.
 fn follow(setup: Setup, routine: Routine, edit quickest: Map<Int, Attempt>) {
   proved require is_routine(setup, routine) and are_real(setup, quickest)
   claim are_real(setup, quickest)
@@ -56,10 +56,7 @@ fn follow(setup: Setup, routine: Routine, edit quickest: Map<Int, Attempt>) {
   var levels = setup.start(), seen = Set<Levels>()
   while not seen.has(levels) {
     invariant levels == levels_after(setup, routine, seen.size)
-    invariant every count in 0..seen.size {
-      has_within(quickest, levels_after(setup, routine, count), count)
-    }
-
+    invariant every count in 0..seen.size { is_matched_at(setup, quickest, routine, count) }
     invariant every earlier in seen { is_passed(setup, routine, earlier, seen.size) }
 
     record(Attempt { routine, move_count: seen.size }, levels, edit quickest)
@@ -68,16 +65,14 @@ fn follow(setup: Setup, routine: Routine, edit quickest: Map<Int, Attempt>) {
   }
 
   prove every count: Int {
-    if count >= 0 {
-      has_within(quickest, levels_after(setup, routine, count), count)
-    }
+    if count >= 0 { is_matched_at(setup, quickest, routine, count) }
   } by {
     goes_in_circles(setup, routine, seen.size, count)
   }
 }
 
 fn record(attempt: Attempt, levels: [Int], edit quickest: Map<Int, Attempt>) {
-  claim has_within(quickest, levels, attempt.move_count)
+  claim is_matched(quickest, levels, attempt)
   claim is_no_slower(quickest, old quickest)
   claim every amount, best in quickest {
     (old quickest).get(amount) == best or (best == attempt and levels.has(amount))
@@ -85,16 +80,23 @@ fn record(attempt: Attempt, levels: [Int], edit quickest: Map<Int, Attempt>) {
 
   for amount in levels {
     edit best = quickest.get_or_insert(amount, attempt)
-    if attempt.move_count < best.move_count { best = attempt }
+    if attempt.beats(best) { best = attempt }
   }
+}
+
+fn Attempt.beats(self, other: Attempt) -> Bool {
+  if @move_count != other.move_count { return @move_count < other.move_count }
+  @routine.refill_comes is :last and other.routine.refill_comes is :first
 }
 
 fn Routine.next_move(self, setup: Setup, levels: [Int]) -> Move {
   claim result == move_due(setup, self, levels)
 
-  if levels[@receiver] == setup.sizes[@receiver] {
+  needs_refill = levels[@scoop] == 0
+  needs_clearing = levels[@receiver] == setup.sizes[@receiver]
+  if needs_clearing and not (needs_refill and @refill_comes is :first) {
     if @sink is some(jug) { :pour(@receiver, jug) } else { :empty(@receiver) }
-  } else if levels[@scoop] == 0 {
+  } else if needs_refill {
     if @source is some(jug) { :pour(jug, @scoop) } else { :fill(@scoop) }
   } else {
     :pour(@scoop, @receiver)
@@ -142,7 +144,8 @@ fn routines_with(setup: Setup, scoop: Int, receiver: Int) -> List<Routine> {
             and sinks.has(routine.sink))
       }
 
-      routines.push(Routine { scoop, receiver, source, sink })
+      routines.push(Routine { scoop, receiver, source, sink, refill_comes: :first })
+      routines.push(Routine { scoop, receiver, source, sink, refill_comes: :last })
     }
   }
 
@@ -246,25 +249,32 @@ spec fn are_real(setup: Setup, quickest: Map<Int, Attempt>) -> Bool {
   every amount, attempt in quickest { works(setup, attempt, amount) }
 }
 
-// Whether each amount in these levels is known to take at most `count` moves.
-spec fn has_within(quickest: Map<Int, Attempt>, levels: [Int], count: Int) -> Bool {
+// Whether each amount in these levels has a known attempt that's no worse than this one.
+spec fn is_matched(quickest: Map<Int, Attempt>, levels: [Int], attempt: Attempt) -> Bool {
   every amount in levels {
-    quickest.get(amount) is some(best) and best.move_count <= count
+    quickest.get(amount) is some(best) and is_no_worse(best, attempt)
   }
 }
 
-// Whether this routine measures nothing sooner than is known.
+spec fn is_matched_at(
+  setup: Setup,
+  quickest: Map<Int, Attempt>,
+  routine: Routine,
+  count: Int,
+) -> Bool {
+  is_matched(quickest, levels_after(setup, routine, count), Attempt { routine, move_count: count })
+}
+
+// Whether this routine beats nothing that's known.
 spec fn is_covered(setup: Setup, quickest: Map<Int, Attempt>, routine: Routine) -> Bool {
   every count: Int {
-    if count >= 0 {
-      has_within(quickest, levels_after(setup, routine, count), count)
-    }
+    if count >= 0 { is_matched_at(setup, quickest, routine, count) }
   }
 }
 
 spec fn is_no_slower(quickest: Map<Int, Attempt>, before: Map<Int, Attempt>) -> Bool {
   every amount, earlier in before {
-    quickest.get(amount) is some(best) and best.move_count <= earlier.move_count
+    quickest.get(amount) is some(best) and is_no_worse(best, earlier)
   }
 }
 

@@ -3,15 +3,16 @@ import ./search { Survey }
 
 test "the routine is tried both ways round, and the quicker counts" {
   quickest = quickest_by_amount(Setup { sizes: [5, 3], conditions: :tap_and_drain })
-  big_into_small = Routine { scoop: 0, receiver: 1, source: none, sink: none }
-  small_into_big = Routine { scoop: 1, receiver: 0, source: none, sink: none }
+  big_into_small = Routine { scoop: 0, receiver: 1, source: none, sink: none, refill_comes: :last }
+  small_into_big = Routine { scoop: 1, receiver: 0, source: none, sink: none, refill_comes: :last }
   expect quickest[4] == Attempt { routine: big_into_small, move_count: 6 }
   expect quickest[1] == Attempt { routine: small_into_big, move_count: 4 }
 }
 
 test "a spare jug stands in for the tap and the drain" {
   quickest = quickest_by_amount(Setup { sizes: [8, 5, 3], conditions: :sealed })
-  expect quickest[4].routine == Routine { scoop: 1, receiver: 2, source: 0, sink: 0 }
+  expect quickest[4].routine
+    == Routine { scoop: 1, receiver: 2, source: 0, sink: 0, refill_comes: :last }
   expect quickest[4].move_count == 6
 }
 
@@ -24,6 +25,13 @@ test "a third jug can offer a shortcut that the routine misses" {
 test "a routine that refills first counts if it's quicker" {
   quickest = quickest_by_amount(Setup { sizes: [23, 15, 10, 8], conditions: :sealed })
   expect quickest[20].move_count == 12
+  expect quickest[20].routine
+    == Routine { scoop: 1, receiver: 2, source: 0, sink: 0, refill_comes: :first }
+}
+
+test "a routine that refills first isn't named if it only ties" {
+  quickest = quickest_by_amount(Setup { sizes: [5, 3], conditions: :tap_and_drain })
+  for _, best in quickest { expect best.routine.refill_comes == :last }
 }
 
 type SmallSize = Int where 1 <= it <= 9

@@ -47,7 +47,7 @@ fn routine_note(setup: Setup, obvious: Attempt) -> Text {
   "The obvious routine takes {obvious.move_count} moves at best: keep pouring "
     + "{jug_name(setup, routine.scoop)} into {jug_name(setup, routine.receiver)}, "
     + "refill the first {source} whenever it's empty, and pour the second {sink} whenever it's full. "
-    + "If both are due at once, the refill comes last."
+    + "If both are due at once, the refill comes {routine.refill_comes.name}."
 }
 
 fn obstacle(riddle: Riddle, reach: Reach) -> Text {

@@ -21,12 +21,14 @@ test "a solution is compared with the routine" {
   expect explanation(samples.shortcut()).starts_with("The obvious routine takes 17 moves at best")
 }
 
-// With the refill first, these jugs would measure 20 liters in 12 moves.
+// With the refill last, these jugs would take 17 moves to measure 20 liters.
 test "the routine's words say which chore comes first, since that can change its count" {
   expect explanation(samples.find([23, 15, 10, 8], :sealed, :surprising, 20))
-    == "The obvious routine takes 17 moves at best: keep pouring the 8-liter jug into the 15-liter "
+    == "The obvious routine takes 12 moves at best: keep pouring the 15-liter jug into the 10-liter "
       + "jug, refill the first from the 23-liter jug whenever it's empty, and pour the second into "
-      + "the 23-liter jug whenever it's full. If both are due at once, the refill comes last."
+      + "the 23-liter jug whenever it's full. If both are due at once, the refill comes first."
+  expect explanation(samples.shortcut())
+    .ends_with("If both are due at once, the refill comes last.")
 }
 
 test "an impossible riddle is put down to a common factor only if that's the reason" {

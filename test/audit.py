@@ -244,9 +244,7 @@ def check_calendar(year, seed):
 
 
 arguments = [int(word) for word in sys.argv[1:]] or [
-    2026, 0, 2027, 0, 1, -2**63, 9999, 2**63 - 1,
-    2027, 4,  # In week 47, a routine that refills first is quicker than the stated count.
-    2027, 162,
+    2026, 0, 2027, 0, 2027, 4, 2027, 162, 1, -2**63, 9999, 2**63 - 1,
 ]
 for year, seed in zip(arguments[::2], arguments[1::2]):
     check_calendar(year, seed)

@@ -9,7 +9,9 @@
     tmp/jugs 2027 --seed 5              # another calendar for the same year
     tmp/jugs 2027 --out out/calendar    # save the pictures too
 
-The same year and seed always give the same calendar, in about a second. `--out` saves two SVG pictures for each week:
+The same year and seed always give the same calendar, in about a second. No two of its weeks have the same answer. But it's made from only that year and seed, so it may repeat another year's riddles.
+
+`--out` saves two SVG pictures for each week:
 
 - `2027-W07-riddle.svg` poses the riddle.
 - `2027-W07-key.svg` draws the water levels after each move, and compares the answer with the obvious routine. For an impossible riddle, it shows which amounts can be reached.

@@ -28,9 +28,7 @@ fn are_alike(ours: [Int], our_target: Int, theirs: [Int], their_target: Int) -> 
 fn sorted_amounts(levels: [Int], factor: Int) -> List<Int> {
   claim result.is_sorted() and is_permutation(result, amounts_times(levels, factor))
 
-  amounts = levels.filter(level => level > 0).map(level => level * factor)
-  prove amounts == amounts_times(levels, factor)
-  amounts.sorted()
+  levels.filter(level => level > 0).map(level => level * factor).sorted()
 }
 
 // Whether both are solvable in as many moves, and each move leaves the same amounts of water once

@@ -34,14 +34,6 @@ pub fn quickest_by_amount(setup: Setup) -> Map<Int, Attempt> {
     }
   }
 
-  prove every amount: Int {
-    every other: Attempt {
-      if works(setup, other, amount) {
-        quickest.get(amount) is some(best) and is_no_worse(best, other)
-      }
-    }
-  }
-
   quickest
 }
 

@@ -36,7 +36,7 @@ The proofs stop at the riddle that's found, before it's put into words or drawn.
 - That every text in those pictures stays on the paper and in its panel, and clear of other text and drawings. It's measured in DejaVu Sans, which is wider than the Helvetica or Arial that the pictures ask for.
 - That every week of the year gets a riddle, and that no seed can leave a week with fewer than six sets of jugs to choose from.
 - The sizes of the jugs, and the mix of conditions and of impossible riddles.
-- That a calendar stays the same between runs and, for four weeks of 2027, between versions.
+- That a calendar stays the same between runs and, for a few pinned weeks of 2027, between versions.
 - The command line, the exit codes and the saving of files.
 
 ## What's checked as it runs

@@ -6,29 +6,39 @@ None.
 ## Rules that must always hold
 1. Every pour stops only when one jug is empty or the other is full, and all amounts are whole numbers.
 2. An answer never cheats: it uses no tap where there's none, wastes nothing where that's forbidden, and ends with the target in a jug.
-3. Nobody can beat the stated number of moves.
+3. Nobody can beat the stated number of moves, whether the week is chosen or kept.
 4. Nobody can solve a riddle that's called impossible, and its key lists exactly the amounts that can be reached.
 5. No riddle merely scales up an earlier one of its calendar.
-6. Every week of the year gets a riddle, whatever the seed. A few are impossible, and on the rest the obvious routine takes much longer than the answer.
+6. Every week of the year gets a riddle, whatever the seed, unless a book leaves no new one. A chosen riddle is either impossible, or takes the obvious routine much longer than the answer.
 7. The key draws the same pours and levels as the answer.
 8. No two weeks of a calendar have the same answer, scaled or not.
 9. No obvious routine, in either order, beats the count that an answer states, and the routine that it names takes just that many moves.
+10. No chosen week repeats the jugs or the answer of any other week or any line of the book, scaled or not.
+11. A kept week gets exactly its riddle. So a year's list, given as the book, makes the same text and pictures with any seed.
+12. The book is never changed. A run that's refused, or finds no new riddle, prints nothing on standard output and saves nothing.
 
 ## Other rules
 - A riddle is solved when any one jug holds exactly the target. A fill, a pour and an emptying each count as one move.
 - With a tap, the jugs start empty. Without one, the largest starts full.
-- Jugs hold 3 to 24 liters, and no two in a riddle are the same size. There are four if there's neither a tap nor a drain, and otherwise three.
-- "Much longer" means at least twice as many moves. A solution has 5 to 11 moves.
+- A chosen riddle's jugs hold 3 to 24 liters, and no two in a riddle are the same size. There are four if there's neither a tap nor a drain, and otherwise three.
+- "Much longer" means at least twice as many moves. A chosen riddle's solution has 5 to 11 moves.
 - The obvious routine is the quickest loop of two jugs: keep pouring the first into the second, refill the first when it's empty, and clear the second when it's full. Every choice of jugs is tried.
 - When the first jug is empty just as the second is full, a routine either always refills first or always refills last. The quickest routine of either order gives the stated count, the rating and the "twice as many" test. One that refills first is named only if it's quicker than all that refill last, and the answer and the key say which it is.
 - Where the routine has no tap or no drain, or does better without, a spare jug stands in for it.
-- A solvable riddle that no routine solves, in either order, isn't used.
+- A solvable riddle that no routine solves, in either order, isn't chosen. If it's kept, the routine's account is just "The obvious routine never gets there.", and its key has no rows of blocks. Two jugs have no spare, so they have a routine only with both a tap and a drain.
 - The number of moves is stated only in the answer and the key.
 - Weeks are ISO 8601 weeks, so some years need 53 riddles.
-- Each week takes the best riddle from six sets of jugs: the one that saves the most moves or, if it's impossible, the one whose jugs can measure the largest share, in whole percent, of the amounts from 1 liter to the largest jug's size.
-- Weeks 1 to 4, 5 to 8 and so on each have all four conditions. A drain may be on offer and yet be no help.
-- Each 13 weeks have one impossible riddle, which is never their first or last.
+- Each chosen week takes the best riddle from six sets of jugs, or from as many as are left: the one that saves the most moves or, if it's impossible, the one whose jugs can measure the largest share, in whole percent, of the amounts from 1 liter to the largest jug's size.
+- In weeks 1 to 4, 5 to 8 and so on, a chosen week takes conditions that none of the other three has. A drain may be on offer and yet be no help.
+- In each 13 weeks, one chosen week is impossible, and never their first or last. None is if a kept week there is impossible, or if the middle eleven are all kept. Week 53 belongs to no 13.
+- A week's conditions, and whether it's impossible, are drawn before its jugs. If no jugs are left for those, there's "no new riddle", and other conditions aren't tried.
+- Every line of the book counts as an earlier week, whether it's rejected, of another year, or kept for later in this one.
 - Jugs that are in proportion with an earlier week's are skipped, even with another target or other conditions.
 - Two solvable riddles have the same answer if they have the same target and number of moves, and their printed answers leave the same amounts of water after each move, or if one's target and amounts are the other's scaled by one fraction. Which jugs hold the amounts, their sizes, the conditions and the empty jugs don't matter. Impossible riddles aren't compared.
 - Jugs whose best riddle has an earlier week's answer are skipped too. Where targets tie for best, one is drawn, and that one decides. Skipped jugs don't count among the six.
 - The year is from 1 to 9999. `--out` makes its folder if it's missing, and replaces pictures of the same name.
+- A kept riddle's answer may have any length, and needn't beat the routine. It may repeat another year's riddle or a rejected one. One move is written "1 move", and with two jugs "the other is empty".
+- A book's week is written just as in the pictures' names, with four digits and two. Words are in lower case, and numbers are plain digits. Extra spaces and tabs, even before a `#`, CR LF and a byte-order mark are fine. A comment can't follow a riddle on its line.
+- A refusal names the first line that's at fault, counting blank lines and comments. Two lines that give one week different riddles are refused in any year, and not only the one being made.
+- `--week` cuts one week from the whole year, so it fails if any week has no new riddle. `--list` goes with `--week` and `--out`.
+- It's a wrong command line if `--out` would save a picture over the book.

@@ -4,8 +4,7 @@ import time { Date }
 import ./chooser
 import ./repeats { share_answer }
 import ./riddle { Riddle }
-
-pub type Year = Int where 1 <= it <= 9999
+import ./week_name { WeekName, Year, week_count }
 
 pub data Week { year: Year, number: Int, monday: Date, riddle: Riddle }
 
@@ -38,12 +37,16 @@ pub fn make(year: Year, seed: Int) -> List<Week> {
   })
 }
 
-// January 4 is always in a year's first week, and December 28 in its last.
+// January 4 is always in a year's first week.
 fn mondays(year: Year) -> List<Date> {
   first = Date { year, month: 1, day: 4 }.monday()
-  (_, week_count) = Date { year, month: 12, day: 28 }.iso_week()
-  List.filled_by(week_count, at => first.plus_days(7 * at) else panic("it's before the year's end"))
+  List.filled_by(
+    week_count(year),
+    at => first.plus_days(7 * at) else panic("it's before the year's end"),
+  )
 }
+
+pub fn Week.name(self) -> WeekName { WeekName { year: @year, number: @number } }
 
 pub fn Week.heading(self) -> Text {
   month = time.month_names[@monday.month - 1]

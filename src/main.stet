@@ -1,10 +1,11 @@
-// jugs YEAR [--seed N] [--week N] [--answers] [--out FOLDER]
+// jugs YEAR [--seed N] [--week N] [--answers | --list] [--out FOLDER]
 import cli
 import io
-import ./calendar { Week, Year }
+import ./calendar { Week }
 import ./card
 import ./key
 import ./printout
+import ./week_name { Year }
 
 // Makes a pouring riddle for every week of a year.
 data Options {
@@ -12,8 +13,9 @@ data Options {
   seed: Int = 0,      // another number gives another calendar
   week: WeekNumber?,  // make only this week's riddle
   answers: Bool,      // print each riddle's answer too
+  list: Bool,         // print just a line for each week
   out: cli.File?,     // save the pictures in this folder
-}
+} where not (list and answers), "--list can't go with --answers"
 
 type WeekNumber = Int where 1 <= it <= 53
 
@@ -32,7 +34,7 @@ fn wanted_weeks(options: Options) -> List<Week> {
 fn save_pictures(weeks: [Week], folder: Path) {
   io.make_folders(folder)
   for week in weeks {
-    name = "{week.year.zero_pad(4)}-W{week.number.zero_pad(2)}"
+    name = week.name().text()
 
     // The same command makes them again, so they aren't worth waiting for the disk.
     io.save("{folder}/{name}-riddle.svg", card.draw(week), durable: false)
@@ -50,7 +52,8 @@ fn main() -> u8 {
     save_pictures(weeks, folder.path()) catch e { return io.report(1, "jugs: {e}") }
   }
 
-  io.with_stdout(add => add(printout.of(weeks, options.answers))) catch e {
+  text = if options.list { printout.list(weeks) } else { printout.of(weeks, options.answers) }
+  io.with_stdout(add => add(text)) catch e {
     return io.report(1, "jugs: the output is incomplete: {e}")
   }
 

@@ -3,6 +3,7 @@ import unicode
 import unicode/wrapping
 import ./calendar { Week }
 import ./jugs { Move, Setup }
+import ./line { Line }
 import ./wording
 
 const columns = 76.0
@@ -18,6 +19,17 @@ pub fn of(weeks: [Week], with_answers: Bool) -> Text {
   }
 
   blocks.join("\n")
+}
+
+// Just a line for each week.
+pub fn list(weeks: [Week]) -> Text {
+  var text = ""
+  for week in weeks {
+    line = Line { week: week.name(), setup: week.riddle.setup, target: week.riddle.target }
+    text.add("{line.text()}\n")
+  }
+
+  text
 }
 
 // A row for each move, with the liters in each jug after it.

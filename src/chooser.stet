@@ -204,9 +204,10 @@ spec fn is_unbeaten(chosen: Riddle, setup: Setup, kind: Kind) -> Bool {
   }
 }
 
-// Whether no other target would make a better riddle of the same kind, with the same jugs.
+// Whether it's impossible or has a shortcut, and no other target would make a better riddle of the
+// same kind, with the same jugs.
 pub spec fn has_best_target(chosen: Riddle) -> Bool {
-  is_unbeaten(
+  is_best_for(
     chosen,
     chosen.setup,
     if chosen.answer is :solved(_) { :surprising } else { :impossible },

@@ -19,7 +19,10 @@ pub fn draw(week: Week) -> Text {
   match riddle.answer {
     :solved(solution) => {
       add_strip(edit sheet, riddle, solution)
-      add_race(edit sheet, solution)
+      if solution.obvious is some(obvious) {
+        add_race(edit sheet, solution.moves.size, obvious.move_count)
+      }
+
       sheet.write(wording.explanation(riddle), :body)
     }
     :impossible(reach) => {
@@ -51,14 +54,11 @@ fn add_strip(edit sheet: Sheet, riddle: Riddle, solution: Solution) {
 }
 
 // Two rows of blocks, one for each move, which show how much the answer saves.
-fn add_race(edit sheet: Sheet, solution: Solution) {
+fn add_race(edit sheet: Sheet, answer_moves: Int, routine_moves: Int) {
   track_start = 130
   track_length = svg.width - 2 * svg.margin - track_start - 80
-  pitch = min(F64(track_length) / F64(solution.obvious.move_count), 24.0)
-  runners = [
-    ("This answer", solution.moves.size, svg.gold),
-    ("Obvious routine", solution.obvious.move_count, svg.faint),
-  ]
+  pitch = min(F64(track_length) / F64(routine_moves), 24.0)
+  runners = [("This answer", answer_moves, svg.gold), ("Obvious routine", routine_moves, svg.faint)]
 
   sheet.skip(gap)
   for (name, move_count, color) in runners {
@@ -70,7 +70,7 @@ fn add_race(edit sheet: Sheet, solution: Solution) {
     sheet.add(24, [
       svg.text(0, 15, name, :caption, svg.ink),
       blocks,
-      svg.text(end + 6, 15, "{move_count} moves", :caption, svg.ink),
+      svg.text(end + 6, 15, wording.moves(move_count), :caption, svg.ink),
     ])
   }
 
@@ -117,12 +117,7 @@ fn add_gallery(edit sheet: Sheet, riddle: Riddle, reach: Reach) {
   for amount in reach.amounts() {
     moves = reach.by_amount[amount] else panic("this amount can be measured")
     levels = riddle.setup.replay(moves)[moves.size]
-    how_soon = if moves.is_empty() {
-      "at the start"
-    } else {
-      "in {moves.size.with_noun("move", "moves")}"
-    }
-
+    how_soon = if moves.is_empty() { "at the start" } else { "in {wording.moves(moves.size)}" }
     panels.push(Panel {
       caption: "{wording.liters(amount)} {how_soon}",
       scene: shelf.jugs_with(riddle.setup, levels, amount),

@@ -30,6 +30,17 @@ test "the key compares the answer with the routine" {
   expect picture.contains(">6 moves<") and picture.contains(">17 moves<")
 }
 
+test "a row of one block says 1 move" {
+  picture = draw(samples.week_of(samples.posed([5, 2], :tap_and_drain, 5)))
+  expect picture.count(">1 move<") == 2
+}
+
+test "there are no rows of blocks if no routine gets there" {
+  picture = draw(samples.week_of(samples.posed([9, 4], :drain_only, 1)))
+  expect picture.contains(">The obvious routine never gets there.<")
+  expect not picture.contains("stroke-dasharray") and not picture.contains(">This answer<")
+}
+
 test "an impossible riddle's key marks each amount as reached or missed" {
   picture = draw(samples.week_of(samples.all_even()))
   marks = picture.split_text("<circle class='").list()[1..].map(mark => mark.starts_with("reached"))

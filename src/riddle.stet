@@ -1,4 +1,4 @@
-// Finds the targets that make a good riddle for some jugs, and rates them.
+// Solves a riddle, finds the targets that make a good one for some jugs, and rates them.
 import ./jugs { Move, Setup }
 import ./routine { Attempt, is_quickest }
 import ./search { Survey, is_answer }
@@ -11,8 +11,8 @@ pub type Kind = surprising | impossible
 
 pub type Answer = solved(Solution) | impossible(Reach)
 
-// The shortest solution, and the best that the obvious routine can do.
-pub data Solution { moves: List<Move>, obvious: Attempt }
+// The shortest solution, and the best that the obvious routine can do, if it ever gets there.
+pub data Solution { moves: List<Move>, obvious: Attempt? }
 
 // What the jugs can measure. `by_amount` has the shortest solution, if there's one, for each amount
 // from nothing to the size of the largest jug.
@@ -21,13 +21,11 @@ pub data Reach { by_amount: List<List<Move>?>, position_count: Int }
 pub type Riddle { pub readonly setup: Setup, pub readonly target: Int, pub readonly answer: Answer }
   // The target is some water, and fits in a jug.
   claim @target >= 1 and any size in @setup.sizes { @target <= size }
-  claim if @answer is :solved(solution) { 5 <= solution.moves.size <= 11 }
   // The stated number of moves is the minimum.
   claim if @answer is :solved(solution) { is_answer(@setup, @target, solution.moves) }
   // The routine that's named really measures the target in its stated moves, and none is quicker.
+  // If none is named, none gets there.
   claim if @answer is :solved(solution) { is_quickest(@setup, @target, solution.obvious) }
-  // The obvious routine takes at least twice as long.
-  claim if @answer is :solved(solution) { solution.obvious.move_count >= 2 * solution.moves.size }
   // An impossible riddle has no solution, and is right about what can be measured instead.
   claim if @answer is :impossible(reach) {
     is_answer(@setup, @target, none) and is_right(@setup, reach)
@@ -38,6 +36,23 @@ spec fn is_right(setup: Setup, reach: Reach) -> Bool {
     and (every size in setup.sizes { size < reach.by_amount.size })
     and every amount, moves in reach.by_amount { is_answer(setup, amount, moves) }
 }
+
+// Answers a riddle that someone else chose, however easy or long it is.
+pub fn pose(setup: Setup, target: Int) -> Riddle {
+  require 1 <= target <= setup.largest()
+  claim result.setup == setup and result.target == target
+
+  reach = reach_of(setup)
+  answer: Answer = if reach.by_amount[target] is some(moves) {
+    :solved(Solution { moves, obvious: routine.quickest_by_amount(setup).get(target) })
+  } else {
+    :impossible(reach)
+  }
+
+  Riddle { setup, target, answer }
+}
+
+pub fn Riddle.is_impossible(self) -> Bool { @answer is :impossible(_) }
 
 // Returns every riddle of this kind that these jugs pose, smallest target first.
 pub fn all_for(setup: Setup, kind: Kind) -> List<Riddle> {
@@ -106,7 +121,10 @@ pub fn Riddle.appeal(self) -> Int {
   claim result == merit(self)
 
   match @answer {
-    :solved(solution) => solution.obvious.move_count - solution.moves.size
+    :solved(solution) => {
+      obvious = solution.obvious else panic("only riddles that a routine solves are ranked")
+      obvious.move_count - solution.moves.size
+    }
     :impossible(reach) => 100 * reach.amounts().size / @setup.largest()
   }
 }
@@ -127,14 +145,28 @@ pub fn Reach.amounts(self) -> List<Int> {
 }
 
 pub spec fn is_for(riddle: Riddle, setup: Setup, kind: Kind) -> Bool {
-  riddle.setup == setup and (riddle.answer is :impossible(_)) == (kind is :impossible)
+  riddle.setup == setup and match riddle.answer {
+    :solved(solution) => kind is :surprising and is_shortcut(solution)
+    :impossible(_) => kind is :impossible
+  }
+}
+
+// Whether it has 5 to 11 moves, and the obvious routine takes at least twice as long.
+pub spec fn is_shortcut(solution: Solution) -> Bool {
+  5 <= solution.moves.size <= 11
+    and solution.obvious is some(obvious)
+    and obvious.move_count >= 2 * solution.moves.size
 }
 
 // The moves that a riddle saves or, if it's impossible, the whole percentage of the amounts up to
 // its largest jug that can be measured.
 pub spec fn merit(riddle: Riddle) -> Int {
   match riddle.answer {
-    :solved(solution) => solution.obvious.move_count - solution.moves.size
+    :solved(solution) => if solution.obvious is some(obvious) {
+      obvious.move_count - solution.moves.size
+    } else {
+      0
+    }
     :impossible(reach) => {
       end = reach.by_amount.size
       100 * range_list(1, end).count(amount => can_measure(reach, amount)) / (end - 1)

@@ -1,3 +1,5 @@
+import ./jugs { Conditions }
+
 test "a riddle is surprising if the routine takes at least twice as long" {
   expect is_surprising(6, 12) and not is_surprising(6, 11)
 }
@@ -17,7 +19,7 @@ test "a surprising riddle is rated by the moves that it saves" {
 test "a riddle is posed even if only a routine that refills first solves it" {
   riddles = all_for(Setup { sizes: [19, 14, 6], conditions: :drain_only }, :surprising)
   riddle = riddles.first_where(found => found.target == 18) else panic("18 should be a target")
-  expect riddle.answer is :solved(solution) and solution.obvious.routine.refill_comes == :first
+  expect riddle.answer is :solved(solution) and solution.obvious?.routine.refill_comes == :first
   expect riddle.appeal() == 24 - 7
 }
 
@@ -37,4 +39,26 @@ test "a near miss is rated above jugs that can measure little" {
   near_miss = all_for(Setup { sizes: [12, 9, 7], conditions: :sealed }, :impossible)[0]
   hopeless = all_for(Setup { sizes: [12, 8, 4], conditions: :sealed }, :impossible)[0]
   expect near_miss.appeal() > hopeless.appeal()
+}
+
+test "a riddle that's posed may be short, long, beyond the routine or impossible" {
+  (sizes, conditions, target, fewest, obvious) = each<(List<Int>, Conditions, Int, Int?, Int?)>(
+    ([5, 2], :tap_and_drain, 5, 1, 1),
+    ([24, 23], :tap_and_drain, 12, 44, 44),
+    ([9, 4], :drain_only, 1, 3, none),
+    ([9, 4], :sealed, 1, none, none),
+  )
+  match pose(Setup { sizes, conditions }, target).answer {
+    :solved(solution) => {
+      expect fewest == solution.moves.size and solution.obvious?.move_count == obvious
+    }
+    :impossible(_) => expect fewest is none
+  }
+}
+
+test "posing a riddle that was found gives the very same answer" {
+  setup = Setup { sizes: [23, 15, 10, 8], conditions: :sealed }
+  riddles = all_for(setup, :surprising) + all_for(Setup { ..setup, sizes: [12, 9, 7] }, :impossible)
+  expect riddles.size > 1
+  for found in riddles { expect pose(found.setup, found.target) == found }
 }

@@ -9,6 +9,10 @@ pub fn find(sizes: List<Int>, conditions: Conditions, kind: Kind, target: Int) -
   riddles.first_where(found => found.target == target) else panic("there's no such riddle")
 }
 
+pub fn posed(sizes: List<Int>, conditions: Conditions, target: Int) -> Riddle {
+  riddle.pose(Setup { sizes, conditions }, target)
+}
+
 pub fn shortcut() -> Riddle { find([20, 11, 8], :drain_only, :surprising, 16) }
 
 pub fn near_miss() -> Riddle { find([12, 9, 7], :sealed, :impossible, 6) }

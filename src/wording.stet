@@ -16,7 +16,8 @@ pub fn question(riddle: Riddle) -> Text {
 }
 
 fn situation(setup: Setup) -> Text {
-  no_tap = "The {setup.sizes[0]}-liter jug is full, and the others are empty. There's no tap"
+  others = if setup.sizes.size == 2 { "the other is" } else { "the others are" }
+  no_tap = "The {setup.sizes[0]}-liter jug is full, and {others} empty. There's no tap"
   match setup.conditions {
     :tap_and_drain => "They start empty. You may fill them at a tap, and empty them down a drain."
     :tap_only => "They start empty. You may fill them at a tap, but you mustn't waste a drop."
@@ -27,7 +28,7 @@ fn situation(setup: Setup) -> Text {
 
 pub fn verdict(riddle: Riddle) -> Text {
   match riddle.answer {
-    :solved(solution) => "It takes {solution.moves.size} moves, and no fewer will do."
+    :solved(solution) => "It takes {moves(solution.moves.size)}, and no fewer will do."
     :impossible(_) => "It can't be done."
   }
 }
@@ -40,11 +41,12 @@ pub fn explanation(riddle: Riddle) -> Text {
   }
 }
 
-fn routine_note(setup: Setup, obvious: Attempt) -> Text {
+fn routine_note(setup: Setup, quickest: Attempt?) -> Text {
+  obvious = quickest else return "The obvious routine never gets there."
   routine = obvious.routine
   source = if routine.source is some(jug) { "from {jug_name(setup, jug)}" } else { "at the tap" }
   sink = if routine.sink is some(jug) { "into {jug_name(setup, jug)}" } else { "down the drain" }
-  "The obvious routine takes {obvious.move_count} moves at best: keep pouring "
+  "The obvious routine takes {moves(obvious.move_count)} at best: keep pouring "
     + "{jug_name(setup, routine.scoop)} into {jug_name(setup, routine.receiver)}, "
     + "refill the first {source} whenever it's empty, and pour the second {sink} whenever it's full. "
     + "If both are due at once, the refill comes {routine.refill_comes.name}."
@@ -70,6 +72,8 @@ pub fn instruction(setup: Setup, move: Move) -> Text {
 }
 
 pub fn liters(amount: Int) -> Text { amount.with_noun("liter", "liters") }
+
+pub fn moves(count: Int) -> Text { count.with_noun("move", "moves") }
 
 fn jug_name(setup: Setup, jug: Int) -> Text { "the {setup.sizes[jug]}-liter jug" }
 

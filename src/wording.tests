@@ -53,3 +53,15 @@ test "a move names its jugs by their sizes" {
   expect instruction(setup, :empty(0)) == "Empty the 8"
   expect instruction(setup, :pour(2, 0)) == "Pour the 3 into the 8"
 }
+
+test "one move and one other jug are in the singular" {
+  one_move = samples.posed([5, 2], :tap_and_drain, 5)
+  expect verdict(one_move) == "It takes 1 move, and no fewer will do."
+  expect explanation(one_move).starts_with("The obvious routine takes 1 move at best:")
+  expect question(samples.posed([9, 4], :sealed, 5)).contains("is full, and the other is empty.")
+}
+
+test "an answer says so if no routine gets there" {
+  expect explanation(samples.posed([9, 4], :drain_only, 1))
+    == "The obvious routine never gets there."
+}

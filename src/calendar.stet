@@ -2,7 +2,7 @@
 import random
 import time { Date }
 import ./chooser
-import ./repeats { share_answer }
+import ./repeats { are_scaled, share_answer }
 import ./riddle { Riddle }
 import ./week_name { WeekName, Year, week_count }
 
@@ -13,7 +13,7 @@ pub fn make(year: Year, seed: Int) -> List<Week> {
   // No week's jugs are an earlier week's, scaled.
   claim every later in 0..result.size {
     every earlier in 0..later {
-      not chooser.are_scaled(result[earlier].riddle.setup, result[later].riddle.setup)
+      not are_scaled(result[earlier].riddle.setup, result[later].riddle.setup)
     }
   }
 

@@ -1,7 +1,7 @@
 // Chooses a run of riddles that are varied, as good as can be found, and never the same twice.
 import random { Rng }
 import ./jugs { Conditions, Setup }
-import ./repeats { is_repeat, share_answer }
+import ./repeats { are_scaled, is_in_proportion, is_repeat, share_answer }
 import ./riddle { Kind, Riddle, is_for, merit }
 
 // A 2-liter jug would win far too many weeks, just by making the routine crawl.
@@ -142,31 +142,6 @@ fn falling_sizes(count: Int, at_most: Int) -> List<List<Int>> {
   all
 }
 
-fn is_in_proportion(a: Setup, b: Setup) -> Bool {
-  claim result == are_scaled(a, b)
-
-  ours = a.sizes.sorted()
-  theirs = b.sizes.sorted()
-  if ours.size != theirs.size { return false }
-  for jug in 1..ours.size {
-    if ours[jug] * theirs[0] != theirs[jug] * ours[0] { return false }
-  }
-
-  proof scales_by(a, b, (theirs[0], ours[0]))
-  true
-}
-
-// Whether multiplying each of a's jugs by one fraction gives b's jugs.
-pub spec fn are_scaled(a: Setup, b: Setup) -> Bool {
-  ours = a.sizes.sorted()
-  theirs = b.sizes.sorted()
-  ours.size == theirs.size and any scale: (Int, Int) {
-    scale.0 > 0
-      and scale.1 > 0
-      and every jug in 0..ours.size { ours[jug] * scale.0 == theirs[jug] * scale.1 }
-  }
-}
-
 spec fn is_new(setup: Setup, earlier: [Riddle]) -> Bool {
   every other in earlier { not are_scaled(other.setup, setup) }
 }
@@ -212,16 +187,4 @@ pub spec fn has_best_target(chosen: Riddle) -> Bool {
     chosen.setup,
     if chosen.answer is :solved(_) { :surprising } else { :impossible },
   )
-}
-
-// Names the fraction that `are_scaled` asks for.
-proof fn scales_by(a: Setup, b: Setup, scale: (Int, Int)) {
-  spec ours = a.sizes.sorted()
-  spec theirs = b.sizes.sorted()
-  claim if ours.size == theirs.size
-      and scale.0 > 0
-      and scale.1 > 0
-      and (every jug in 0..ours.size { ours[jug] * scale.0 == theirs[jug] * scale.1 }) {
-    are_scaled(a, b)
-  }
 }

@@ -13,14 +13,6 @@ fn in_lowest_terms(sizes: [Int]) -> List<Int> {
   sizes.map(size => size / factor).sorted()
 }
 
-test "jugs are in proportion if they're scaled by any fraction, in any order" {
-  expect is_in_proportion(sealed([8, 5, 3]), sealed([8, 5, 3]))
-  expect is_in_proportion(sealed([8, 5, 3]), sealed([16, 10, 6]))
-  expect is_in_proportion(sealed([15, 9, 6]), sealed([4, 10, 6]))
-  expect not is_in_proportion(sealed([8, 5, 3]), sealed([16, 10, 7]))
-  expect not is_in_proportion(sealed([8, 5, 3]), sealed([9, 8, 5, 3]))
-}
-
 test "jugs whose best riddle repeats an earlier answer are skipped" {
   (earlier, repeat) = each(
     (samples.find([24, 14, 3], :tap_only, :surprising, 22), tap_only([23, 14, 3])),

@@ -1,5 +1,5 @@
-// Tells when two riddles have the same answer, so that solving one gives the other away.
-import ./jugs { played }
+// Tells when two riddles have the same jugs or answer, so that solving one gives the other away.
+import ./jugs { Setup, played }
 import ./riddle { Riddle }
 
 pub fn is_repeat(a: Riddle, b: Riddle) -> Bool {
@@ -46,4 +46,41 @@ pub spec fn share_answer(a: Riddle, b: Riddle) -> Bool {
 
 spec fn amounts_times(levels: [Int], factor: Int) -> [Int] {
   levels.filter(level => level > 0).map(level => level * factor)
+}
+
+pub fn is_in_proportion(a: Setup, b: Setup) -> Bool {
+  claim result == are_scaled(a, b)
+
+  ours = a.sizes.sorted()
+  theirs = b.sizes.sorted()
+  if ours.size != theirs.size { return false }
+  for jug in 1..ours.size {
+    if ours[jug] * theirs[0] != theirs[jug] * ours[0] { return false }
+  }
+
+  proof scales_by(a, b, (theirs[0], ours[0]))
+  true
+}
+
+// Whether multiplying each of a's jugs by one fraction gives b's jugs.
+pub spec fn are_scaled(a: Setup, b: Setup) -> Bool {
+  ours = a.sizes.sorted()
+  theirs = b.sizes.sorted()
+  ours.size == theirs.size and any scale: (Int, Int) {
+    scale.0 > 0
+      and scale.1 > 0
+      and every jug in 0..ours.size { ours[jug] * scale.0 == theirs[jug] * scale.1 }
+  }
+}
+
+// Names the fraction that `are_scaled` asks for.
+proof fn scales_by(a: Setup, b: Setup, scale: (Int, Int)) {
+  spec ours = a.sizes.sorted()
+  spec theirs = b.sizes.sorted()
+  claim if ours.size == theirs.size
+      and scale.0 > 0
+      and scale.1 > 0
+      and (every jug in 0..ours.size { ours[jug] * scale.0 == theirs[jug] * scale.1 }) {
+    are_scaled(a, b)
+  }
 }

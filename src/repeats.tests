@@ -33,3 +33,13 @@ test "an impossible riddle repeats nothing" {
   other = each(samples.near_miss(), samples.shortcut())
   expect not is_repeat(samples.near_miss(), other) and not is_repeat(other, samples.near_miss())
 }
+
+fn sealed(sizes: List<Int>) -> Setup { Setup { sizes, conditions: :sealed } }
+
+test "jugs are in proportion if they're scaled by any fraction, in any order" {
+  expect is_in_proportion(sealed([8, 5, 3]), sealed([8, 5, 3]))
+  expect is_in_proportion(sealed([8, 5, 3]), sealed([16, 10, 6]))
+  expect is_in_proportion(sealed([15, 9, 6]), sealed([4, 10, 6]))
+  expect not is_in_proportion(sealed([8, 5, 3]), sealed([16, 10, 7]))
+  expect not is_in_proportion(sealed([8, 5, 3]), sealed([9, 8, 5, 3]))
+}

@@ -84,3 +84,8 @@ proof fn scales_by(a: Setup, b: Setup, scale: (Int, Int)) {
     are_scaled(a, b)
   }
 }
+
+// Whether two riddles have neither the same jugs nor the same answer, scaled or not.
+pub spec fn are_apart(a: Riddle, b: Riddle) -> Bool {
+  not are_scaled(a.setup, b.setup) and not share_answer(a, b)
+}

@@ -1,0 +1,82 @@
+// An editor's book of riddles: those that a year keeps, and all that it mustn't repeat.
+import ./line { Flaw, Line }
+import ./repeats { are_apart, is_in_proportion, is_repeat }
+import ./riddle { Riddle }
+import ./week_name { WeekName, Year }
+
+pub type Book {
+  pub readonly year: Year,  // the year that's being made
+  pub readonly riddles: List<Riddle>,
+  pub readonly by_week: Map<WeekName, Riddle>,
+}
+  claim every _, dated in @by_week { @riddles.has(dated) }
+  // No two weeks of the year are kept with the same jugs or answer.
+  claim every week, ours in @by_week {
+    every other, theirs in @by_week {
+      if week.year == @year and other.year == @year and week != other { are_apart(ours, theirs) }
+    }
+  }
+
+// How a line clashes with an earlier one, and that one's week.
+type Clash = other_riddle(WeekName) | same_jugs(WeekName) | same_answer(WeekName)
+
+pub data Refusal { line_number: Int, reason: Text }
+
+pub fn Book.new(year: Year) -> Book { Book { year, riddles: [], by_week: Map() } }
+
+pub fn parse(text: Str, year: Year) -> Book {
+  var book = Book(year)
+  for at, row in text.lines() {
+    if is_ignored(row) { continue }
+    book.add(line.parse(row)) catch e {
+      reason: Text = match e {
+        Flaw(flaw) => flaw.reason
+        Clash(clash) => clash.reason()
+      }
+
+      fail Refusal { line_number: at + 1, reason }
+    }
+  }
+
+  book
+}
+
+fn is_ignored(row: Str) -> Bool { row.is_blank() or row.trim_start().starts_with("#") }
+
+fn Book.add(edit self, given: Line) {
+  posed = riddle.pose(given.setup, given.target)
+  if given.week is some(week) {
+    if @by_week.get(week) is some(earlier) {
+      if earlier.setup == given.setup and earlier.target == given.target { return }
+      fail Clash.other_riddle(week)
+    }
+
+    if week.year == @year { @check_is_new(posed) }
+    @by_week[week] = posed
+  }
+
+  @riddles.push(posed)
+}
+
+fn Book.check_is_new(self, posed: Riddle) {
+  claim succeeds == every week, kept in @by_week {
+    if week.year == @year { are_apart(kept, posed) }
+  }
+
+  for week, kept in @by_week {
+    if week.year != @year { continue }
+    if is_in_proportion(kept.setup, posed.setup) { fail Clash.same_jugs(week) }
+    if is_repeat(kept, posed) { fail Clash.same_answer(week) }
+  }
+}
+
+fn Clash.reason(self) -> Text {
+  match self {
+    :other_riddle(week) => "{week.text()} already has a different riddle"
+    :same_jugs(week) => "{week.text()} already has these jugs, scaled or not"
+    :same_answer(week) => "{week.text()} already has this answer, scaled or not"
+  }
+}
+
+// Returns the riddle that the book keeps for this week of its year, if any.
+pub fn Book.kept(self, number: Int) -> Riddle? { @by_week.get(WeekName { year: @year, number }) }

@@ -1,34 +1,44 @@
 // Gives each ISO 8601 week of a year its riddle.
 import random
 import time { Date }
+import ./book { Book }
 import ./chooser
-import ./repeats { are_scaled, share_answer }
+import ./repeats { are_apart }
 import ./riddle { Riddle }
 import ./week_name { WeekName, Year, week_count }
 
 pub data Week { year: Year, number: Int, monday: Date, riddle: Riddle }
 
-// The same year and seed always give the same calendar.
-pub fn make(year: Year, seed: Int) -> List<Week> {
-  // No week's jugs are an earlier week's, scaled.
-  claim every later in 0..result.size {
-    every earlier in 0..later {
-      not are_scaled(result[earlier].riddle.setup, result[later].riddle.setup)
+// Makes the book's year. The same book and seed always give the same calendar.
+pub fn make(book: Book, seed: Int) -> List<Week> {
+  // No two weeks have the same jugs or answer, scaled or not.
+  claim if succeeds {
+    every later in 0..result.size {
+      every earlier in 0..later { are_apart(result[earlier].riddle, result[later].riddle) }
     }
   }
 
-  // No week has an earlier week's answer, scaled or not.
-  claim every later in 0..result.size {
-    every earlier in 0..later {
-      not share_answer(result[earlier].riddle, result[later].riddle)
+  // A kept week gets exactly its riddle.
+  claim if succeeds {
+    every week in result {
+      if book.by_week.get(week.name()) is some(kept) { week.riddle == kept }
     }
   }
 
-  claim every week in result { chooser.has_best_target(week.riddle) }
+  // Any other week repeats nothing in the book, and has the best target for its jugs.
+  claim if succeeds {
+    every week in result {
+      if not book.by_week.has(week.name()) {
+        chooser.has_best_target(week.riddle)
+          and every used in book.riddles { are_apart(used, week.riddle) }
+      }
+    }
+  }
 
+  year = book.year
   starts = mondays(year)
   var rng = random.stream(seed, year)
-  riddles = chooser.choose(starts.size, edit rng)
+  riddles = chooser.choose(book, starts.size, edit rng)
   List.filled_by(starts.size, at => Week {
     year,
     number: at + 1,

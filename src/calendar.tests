@@ -15,18 +15,18 @@ test "in every year, the weeks follow on with no gap and no overlap" {
 
 test "the year and the seed decide the calendar" {
   set_time_limit(120s)
-  weeks = make(2027, 0)
+  weeks = make(Book(2027), 0)
   setups = weeks.map(week => week.riddle.setup)
   expect weeks[51].heading() == "Week 52 of 2027, from Monday, December 27"
-  expect make(2027, 0) == weeks
-  expect make(2027, 1).map(week => week.riddle.setup) != setups
-  expect make(2028, 0).map(week => week.riddle.setup) != setups
+  expect make(Book(2027), 0) == weeks
+  expect make(Book(2027), 1).map(week => week.riddle.setup) != setups
+  expect make(Book(2028), 0).map(week => week.riddle.setup) != setups
 }
 
 // Someone who has printed the cards may come back later for the keys.
 test "a calendar stays the same from one version to the next" {
   set_time_limit(120s)
-  riddles = make(2027, 0).map(week => (week.riddle.setup.sizes, week.riddle.target))
+  riddles = make(Book(2027), 0).map(week => (week.riddle.setup.sizes, week.riddle.target))
   expect riddles[0] == ([24, 18, 7], 22)
   expect riddles[1] == ([23, 20, 13], 21)
   expect riddles[10] == ([22, 16, 12], 9)

@@ -1,7 +1,8 @@
 // Chooses a run of riddles that are varied, as good as can be found, and never the same twice.
 import random { Rng }
+import ./book { Book }
 import ./jugs { Conditions, Setup }
-import ./repeats { are_scaled, is_in_proportion, is_repeat, share_answer }
+import ./repeats { are_apart, are_scaled, is_in_proportion, is_repeat, share_answer }
 import ./riddle { Kind, Riddle, is_for, merit }
 
 // A 2-liter jug would win far too many weeks, just by making the routine crawl.
@@ -15,55 +16,72 @@ const shortlist_size = 6
 // One riddle in each quarter of a year is impossible.
 const quarter = 13
 
-pub fn choose(count: Size, edit rng: Rng) -> List<Riddle> {
-  claim result.size == count
+pub data NoNewRiddle { week: Int }
 
-  // No riddle's jugs are an earlier one's scaled by any fraction, whatever order they stand in.
-  claim every later in 0..result.size {
-    every earlier in 0..later { not are_scaled(result[earlier].setup, result[later].setup) }
+// Returns a riddle for each week of the book's year: the one that's kept, or else a new one.
+pub fn choose(book: Book, count: Size, edit rng: Rng) -> List<Riddle> {
+  claim if succeeds { result.size == count and follows(book, result) }
+
+  kept = List.filled_by(count, at => book.kept(at + 1))
+  all_conditions = deal_conditions(kept, edit rng)
+  kinds = deal_kinds(kept, edit rng)
+  var riddles = List<Riddle>(), earlier = copy book.riddles
+  for at in 0..count {
+    invariant riddles.size == at and follows(book, riddles)
+    invariant every used in book.riddles { earlier.has(used) }
+    invariant every used in riddles { earlier.has(used) }
+
+    if kept[at] is some(given) {
+      riddles.push(given)
+      continue
+    }
+
+    chosen = best_new_riddle(all_conditions[at], kinds[at], earlier, edit rng)
+      else fail NoNewRiddle { week: at + 1 }
+
+    riddles.push(chosen)
+    earlier.push(chosen)
   }
 
-  // No riddle has an earlier one's answer, scaled or not.
-  claim every later in 0..result.size {
-    every earlier in 0..later { not share_answer(result[earlier], result[later]) }
-  }
-
-  claim every found in result { has_best_target(found) }
-
-  all_conditions = deal_conditions(count, edit rng)
-  kinds = deal_kinds(count, edit rng)
-  var chosen = List<Riddle>()
-  for week in 0..count {
-    chosen.push(best_new_riddle(all_conditions[week], kinds[week], chosen, edit rng))
-  }
-
-  chosen
+  riddles
 }
 
-// Each round of four weeks has all four conditions, in some order.
-fn deal_conditions(count: Size, edit rng: Rng) -> List<Conditions> {
+// In each round of four weeks, a chosen week gets conditions that none of the others has.
+fn deal_conditions(kept: [Riddle?], edit rng: Rng) -> List<Conditions> {
   var dealt = List<Conditions>()
-  while dealt.size < count {
-    dealt.append(rng.sample(Conditions.all, Conditions.all.size))
+  for round in kept.chunks(Conditions.all.size) {
+    taken = round.filter_map(week => week?.setup.conditions)
+    var free = rng.sample(Conditions.all, Conditions.all.size)
+    free.retain(conditions => not taken.has(conditions))
+    for week in round { dealt.push(week?.setup.conditions else free.remove(0)) }
   }
 
-  dealt.truncate(count)
   dealt
 }
 
-// A quarter's first and last riddles are solvable, so two impossible ones never come together.
-fn deal_kinds(count: Size, edit rng: Rng) -> List<Kind> {
-  var kinds = List.filled(count, Kind.surprising)
-  for index in 0..count / quarter {
-    kinds[index * quarter + rng.between(1, quarter - 2)] = :impossible
+// A quarter's first and last weeks aren't chosen to be impossible, so two chosen ones never come
+// together. A kept week's kind isn't used.
+fn deal_kinds(kept: [Riddle?], edit rng: Rng) -> List<Kind> {
+  var kinds = List.filled(kept.size, Kind.surprising)
+  for index in 0..kept.size / quarter {
+    start = index * quarter
+    if kept[start..start + quarter].any(week => week?.is_impossible() == true) { continue }
+    middle = List.filled_by(quarter - 2, step => start + 1 + step)
+    if rng.choice(middle.filter(at => kept[at] is none)) is some(at) { kinds[at] = :impossible }
   }
 
   kinds
 }
 
-fn best_new_riddle(conditions: Conditions, kind: Kind, earlier: [Riddle], edit rng: Rng) -> Riddle {
-  claim is_new(result.setup, earlier) and has_new_answer(result, earlier)
-  claim has_best_target(result)
+fn best_new_riddle(
+  conditions: Conditions,
+  kind: Kind,
+  earlier: [Riddle],
+  edit rng: Rng,
+) -> Riddle? {
+  claim if result is some(best) {
+    is_new(best.setup, earlier) and has_new_answer(best, earlier) and has_best_target(best)
+  }
 
   var setups = all_setups(conditions)
   rng.shuffle(edit setups)
@@ -72,16 +90,27 @@ fn best_new_riddle(conditions: Conditions, kind: Kind, earlier: [Riddle], edit r
 
 // The shortlist is the first few of these sets of jugs that are new, and whose best riddle of this
 // kind has a new answer.
-fn best_of_shortlist(setups: [Setup], kind: Kind, earlier: [Riddle], edit rng: Rng) -> Riddle {
-  claim is_new(result.setup, earlier) and has_new_answer(result, earlier)
-  claim has_best_target(result)
-  claim any setup in setups { is_for(result, setup, kind) }
+fn best_of_shortlist(setups: [Setup], kind: Kind, earlier: [Riddle], edit rng: Rng) -> Riddle? {
+  claim if result is some(best) {
+    is_new(best.setup, earlier) and has_new_answer(best, earlier) and has_best_target(best)
+  }
+
+  claim if result is some(best) {
+    any setup in setups { is_for(best, setup, kind) }
+  }
 
   // None of the first six candidates poses a better riddle.
   claim every at, setup in setups {
     if is_never_skipped(setup, kind, earlier)
         and setups[..at].count(before => is_candidate(before, kind, earlier)) < 6 {
-      is_unbeaten(result, setup, kind)
+      if result is some(best) { is_unbeaten(best, setup, kind) }
+    }
+  }
+
+  // It gives up only if no jugs are left.
+  claim if result is none {
+    every setup in setups {
+      not (is_never_skipped(setup, kind, earlier) and poses_riddle(setup, kind))
     }
   }
 
@@ -109,7 +138,7 @@ fn best_of_shortlist(setups: [Setup], kind: Kind, earlier: [Riddle], edit rng: R
     if shortlist.size == shortlist_size { break }
   }
 
-  shortlist.max_by(found => found.appeal()) else panic("there are more sets of jugs than weeks")
+  shortlist.max_by(found => found.appeal())
 }
 
 fn best_for(setup: Setup, kind: Kind, edit rng: Rng) -> Riddle? {
@@ -140,6 +169,16 @@ fn falling_sizes(count: Int, at_most: Int) -> List<List<Int>> {
   }
 
   all
+}
+
+// Whether these riddles, from week 1 on, are what the book asks for.
+pub spec fn follows(book: Book, riddles: [Riddle]) -> Bool {
+  every at, found in riddles {
+    match book.kept(at + 1) {
+      some(given) => found == given
+      none => has_best_target(found) and every used in book.riddles { are_apart(used, found) }
+    } and every before in riddles[..at] { are_apart(before, found) }
+  }
 }
 
 spec fn is_new(setup: Setup, earlier: [Riddle]) -> Bool {

@@ -1,6 +1,7 @@
 // jugs YEAR [--seed N] [--week N] [--answers | --list] [--out FOLDER]
 import cli
 import io
+import ./book { Book }
 import ./calendar { Week }
 import ./card
 import ./key
@@ -25,7 +26,10 @@ type NoSuchWeek { week_count: Int }
 
 // A single week is cut from the whole year, since its riddle depends on those before it.
 fn wanted_weeks(options: Options) -> List<Week> {
-  weeks = calendar.make(options.year, options.seed)
+  weeks = calendar.make(Book(options.year), options.seed) catch _ {
+    panic("without a book, there are more sets of jugs than weeks")
+  }
+
   number = options.week else return weeks
   if number > weeks.size { fail NoSuchWeek { week_count: weeks.size } }
   [weeks[number - 1]]

@@ -1,17 +1,19 @@
-// jugs YEAR [--seed N] [--week N] [--answers | --list] [--out FOLDER]
+// jugs YEAR [--seed N] [--book FILE] [--week N] [--answers | --list] [--out FOLDER]
 import cli
 import io
-import ./book { Book }
+import system { unquoted_line }
+import ./book { Book, Refusal }
 import ./calendar { Week }
 import ./card
 import ./key
 import ./printout
-import ./week_name { Year }
+import ./week_name { WeekName, Year, week_count }
 
 // Makes a pouring riddle for every week of a year.
 data Options {
   year: Year,
   seed: Int = 0,      // another number gives another calendar
+  book: cli.File?,    // keep this file's weeks, and repeat none of its riddles
   week: WeekNumber?,  // make only this week's riddle
   answers: Bool,      // print each riddle's answer too
   list: Bool,         // print just a line for each week
@@ -20,40 +22,71 @@ data Options {
 
 type WeekNumber = Int where 1 <= it <= 53
 
-Options is cli.Cli { year as "YEAR", out as "-o --out FOLDER" }
+Options is cli.Cli {
+  year as "YEAR", book as "--book FILE", out as "-o --out FOLDER"
+}
 
-type NoSuchWeek { week_count: Int }
+// Bytes that aren't UTF-8 do no harm in a comment, and break the form of any other line.
+fn read_book(options: Options) -> Book {
+  file = options.book else return Book(options.year)
+  book.parse(io.read(file.path()).utf8_lossy(), options.year)
+}
 
-// A single week is cut from the whole year, since its riddle depends on those before it.
-fn wanted_weeks(options: Options) -> List<Week> {
-  weeks = calendar.make(Book(options.year), options.seed) catch _ {
-    panic("without a book, there are more sets of jugs than weeks")
-  }
-
+// A single week is cut from the whole year, since its riddle depends on the others.
+fn wanted_weeks(given: Book, options: Options) -> List<Week> {
+  weeks = calendar.make(given, options.seed)
   number = options.week else return weeks
-  if number > weeks.size { fail NoSuchWeek { week_count: weeks.size } }
   [weeks[number - 1]]
 }
 
-fn save_pictures(weeks: [Week], folder: Path) {
-  io.make_folders(folder)
+type WouldReplaceBook {}
+
+fn save_pictures(weeks: [Week], folder: Path, book_file: Path?) {
+  var pictures = List<(Path, Text)>()
   for week in weeks {
     name = week.name().text()
-
-    // The same command makes them again, so they aren't worth waiting for the disk.
-    io.save("{folder}/{name}-riddle.svg", card.draw(week), durable: false)
-    io.save("{folder}/{name}-key.svg", key.draw(week), durable: false)
+    pictures.push(("{folder}/{name}-riddle.svg", card.draw(week)))
+    pictures.push(("{folder}/{name}-key.svg", key.draw(week)))
   }
+
+  io.make_folders(folder)
+  if book_file is some(file) and pictures.any(((path, _)) => io.is_same_file(path, file)) {
+    fail WouldReplaceBook {}
+  }
+
+  // The same command makes them again, so they aren't worth waiting for the disk.
+  for (path, picture) in pictures { io.save(path, picture, durable: false) }
 }
 
 fn main() -> u8 {
   options = cli.read<Options>("jugs") catch e { return cli.report(e) }
-  weeks = wanted_weeks(options) catch e {
-    return cli.report(cli.invalid("jugs", "{options.year} has only {e.week_count} weeks"))
+  last_week = week_count(options.year)
+  if options.week is some(number) and number > last_week {
+    return cli.report(cli.invalid("jugs", "{options.year} has only {last_week} weeks"))
+  }
+
+  given = read_book(options) catch e {
+    return match e {
+      io.Error(error) => io.report(2, "jugs: the book can't be read: {error}")
+      Refusal(refusal) => io.report(
+        2,
+        "jugs: line {refusal.line_number} of the book: {unquoted_line(refusal.reason)}",
+      )
+    }
+  }
+
+  weeks = wanted_weeks(given, options) catch e {
+    name = WeekName { year: options.year, number: e.week }.text()
+    return io.report(1, "jugs: no new riddle is left for week {e.week} ({name})")
   }
 
   if options.out is some(folder) {
-    save_pictures(weeks, folder.path()) catch e { return io.report(1, "jugs: {e}") }
+    save_pictures(weeks, folder.path(), options.book?.path()) catch e {
+      return match e {
+        io.Error(error) => io.report(1, "jugs: {error}")
+        WouldReplaceBook(_) => cli.report(cli.invalid("jugs", "a picture would replace the book"))
+      }
+    }
   }
 
   text = if options.list { printout.list(weeks) } else { printout.of(weeks, options.answers) }

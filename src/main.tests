@@ -316,3 +316,135 @@ test "a list with answers is a wrong command line" with scenarios {
     expect run.stderr.contains("--list can't go with --answers")
   })
 }
+
+// The owner gave these books and weeks, word for word.
+
+test "a kept riddle needn't beat the routine" with scenarios {
+  with_tool(() => {
+    write_file("book.txt", "# The classic\n\n2027-W10 4 from 3 8 5 sealed\n")
+    expect week_in("2027 --book book.txt --week 10 --answers") == """
+      Week 10 of 2027, from Monday, March 8
+      You have unmarked jugs that hold 8, 5 and 3 liters. The 8-liter jug is full,
+      and the others are empty. There's no tap, and you mustn't waste a drop. Get
+      exactly 4 liters into one jug in as few moves as you can, or show that it
+      can't be done.
+
+      It takes 6 moves, and no fewer will do. The obvious routine takes 6 moves at
+      best: keep pouring the 5-liter jug into the 3-liter jug, refill the first
+      from the 8-liter jug whenever it's empty, and pour the second into the
+      8-liter jug whenever it's full. If both are due at once, the refill comes
+      last.
+
+                                 8 L  5 L  3 L
+          Start                    8    0    0
+      1.  Pour the 8 into the 5    3    5    0
+      2.  Pour the 5 into the 3    3    2    3
+      3.  Pour the 3 into the 8    6    2    0
+      4.  Pour the 5 into the 3    6    0    2
+      5.  Pour the 8 into the 5    1    5    2
+      6.  Pour the 5 into the 3    1    4    3
+
+      """
+  })
+}
+
+test "a kept riddle may have two jugs, and no routine" with scenarios {
+  with_tool(() => {
+    write_file("book.txt", "2026-W53 1 from 4 9 drain\n")
+    expect week_in("2026 --book book.txt --seed 3 --week 53 --answers") == """
+      Week 53 of 2026, from Monday, December 28
+      You have unmarked jugs that hold 9 and 4 liters. The 9-liter jug is full,
+      and the other is empty. There's no tap, but you may empty a jug down a
+      drain. Get exactly 1 liter into one jug in as few moves as you can, or show
+      that it can't be done.
+
+      It takes 3 moves, and no fewer will do. The obvious routine never gets
+      there.
+
+                                 9 L  4 L
+          Start                    9    0
+      1.  Pour the 9 into the 4    5    4
+      2.  Empty the 4              5    0
+      3.  Pour the 9 into the 4    1    4
+
+      """
+  })
+}
+
+test "a kept riddle may take one move, and repeat other lines" with scenarios {
+  with_tool(() => {
+    write_file(
+      "book.txt",
+      """
+        rejected 5 from 5 2 tap+drain
+        2027-W13 5 from 5 2 tap+drain
+        2026-W02 5 from 5 2 tap+drain
+        2027-W13 5 from 2 5 tap+drain
+
+        """,
+    )
+    expect week_in("2027 --book book.txt --week 13 --answers") == """
+      Week 13 of 2027, from Monday, March 29
+      You have unmarked jugs that hold 5 and 2 liters. They start empty. You may
+      fill them at a tap, and empty them down a drain. Get exactly 5 liters into
+      one jug in as few moves as you can, or show that it can't be done.
+
+      It takes 1 move, and no fewer will do. The obvious routine takes 1 move at
+      best: keep pouring the 5-liter jug into the 2-liter jug, refill the first at
+      the tap whenever it's empty, and pour the second down the drain whenever
+      it's full. If both are due at once, the refill comes last.
+
+                      5 L  2 L
+          Start         0    0
+      1.  Fill the 5    5    0
+
+      """
+  })
+}
+
+// Runs a command that has to fail, and to print, save and change nothing. Returns its message.
+fn refusal_of(arguments: Str, text: Str, exit_code: Int) -> Text {
+  write_file("book.txt", text)
+  run = run_command("{arguments} --book book.txt --out pictures")
+  expect run.exit_code == exit_code and run.stdout == "" and read_file("book.txt") == text
+  expect ["2027", "2028"].all(year => read_file("pictures/{year}-W01-riddle.svg") is none)
+  run.stderr
+}
+
+test "a refusal says why, and names the line" with scenarios {
+  with_tool(() => {
+    same_answer = "2027-W37 22 from 24 14 3 tap\n# Much the same\n2027-W05 22 from 23 14 3 tap\n"
+    expect refusal_of("2027", same_answer, 2)
+      == "jugs: line 3 of the book: 2027-W37 already has this answer, scaled or not\n"
+    no_such_week = "2026-W53 6 from 9 4 tap+drain\n2027-W53 4 from 5 3 tap+drain\n"
+    expect refusal_of("2028", no_such_week, 2)
+      == "jugs: line 2 of the book: its year has no such week\n"
+  })
+}
+
+test "a book that can't be read is refused" with scenarios {
+  with_tool(() => {
+    write_file("folder/book.txt", "")
+    for name in ["missing.txt", "folder"] {
+      run = run_command("2027 --book {name}")
+      expect run.exit_code == 2 and run.stdout == "" and run.stderr.contains("can't be read")
+    }
+  })
+}
+
+test "an empty book changes nothing, and nor does a comment that isn't UTF-8" with scenarios {
+  with_tool(() => {
+    write_file("book.txt", each<List<u8>>([], ['#', 0xe9, '\n']))
+    expect run_command("2027 --book book.txt --list").stdout == list_of_2027
+  })
+}
+
+test "a picture is never saved over the book" with scenarios {
+  with_tool(() => {
+    write_file("pictures/2027-W02-key.svg", list_of_2027)
+    run = run_command("2027 --book pictures/2027-W02-key.svg --out pictures")
+    expect run.exit_code == 2 and run.stdout == "" and run.stderr.contains("replace the book")
+    expect read_file("pictures/2027-W02-key.svg") == list_of_2027
+    expect read_file("pictures/2027-W01-riddle.svg") is none
+  })
+}

@@ -1,5 +1,8 @@
 // These tests run the real main on a simulated machine.
 import server/scenarios { read_file, run_command, write_file }
+import ./line
+import ./rejected
+import ./riddle
 
 fn with_tool(scene: fn()) { scenarios.run(main, autostart: false, scene) }
 
@@ -446,5 +449,46 @@ test "a picture is never saved over the book" with scenarios {
     expect run.exit_code == 2 and run.stdout == "" and run.stderr.contains("replace the book")
     expect read_file("pictures/2027-W02-key.svg") == list_of_2027
     expect read_file("pictures/2027-W01-riddle.svg") is none
+  })
+}
+
+fn worn_out_book() -> Text {
+  list_of_2027.replace("2027-W01 22 from 24 18 7 drain", "2026-W30 5 from 21 14 9 tap+drain")
+    + rejected.drain_riddles
+}
+
+test "a week takes the best of the few sets of jugs that are left" with scenarios {
+  with_tool(() => {
+    write_file("book.txt", worn_out_book())
+    run = run_command("2027 --book book.txt --week 1 --list")
+    expect run.exit_code == 0 and run.stdout == "2027-W01 22 from 24 19 3 drain\n"
+  })
+}
+
+test "a year that runs out says which week, even if another was asked for" with scenarios {
+  set_time_limit(120s)
+  with_tool(() => {
+    for arguments in ["2028 --list", "2028 --week 1"] {
+      expect refusal_of(arguments, worn_out_book(), 1)
+        == "jugs: no new riddle is left for week 10 (2028-W10)\n"
+    }
+
+    expect refusal_of("2028 --week 53", worn_out_book(), 2).contains("only 52 weeks")
+  })
+}
+
+test "rejecting a week replaces it with one like it, and keeps the rest" with scenarios {
+  with_tool(() => {
+    week = each(7, 11)  // Week 11 is impossible.
+    old_line = list_of_2027.lines()[week - 1]
+    name = old_line[..8]
+    write_file("book.txt", list_of_2027.replace(name, "rejected"))
+    list = run_command("2027 --book book.txt --list").stdout
+    new_line = list.lines()[week - 1]
+    expect list == list_of_2027.replace(old_line, new_line)
+
+    (before, after) = (line.parse(old_line), line.parse(new_line))
+    expect after.setup != before.setup and after.setup.conditions == before.setup.conditions
+    expect riddle.pose(after.setup, after.target).is_impossible() == (week == 11)
   })
 }

@@ -39,6 +39,11 @@ class Riddle:
                       for source in jugs + [OUTSIDE] * self.has_tap
                       for sink in jugs + [OUTSIDE] * self.may_waste if source != sink]
 
+    def line(self):
+        """Returns the riddle as a list gives it, without the week."""
+        conditions = "+".join(["tap"] * self.has_tap + ["drain"] * self.may_waste) or "sealed"
+        return f"{self.target} from {' '.join(map(str, self.sizes))} {conditions}"
+
     def pour(self, levels, source, sink):
         """Moves the water a liter at a time, until it has to stop."""
         assert (source, sink) in self.moves
@@ -78,10 +83,11 @@ class Riddle:
         return len(seen)
 
     def best_routine_length(self, refills_first):
-        return min(self.routine_length(scoop, receiver, source, sink, refills_first)
-                   for scoop, receiver in itertools.permutations(range(len(self.sizes)), 2)
-                   for source, filled in self.moves if filled == scoop and source != receiver
-                   for cleared, sink in self.moves if cleared == receiver and sink != scoop)
+        return min((self.routine_length(scoop, receiver, source, sink, refills_first)
+                    for scoop, receiver in itertools.permutations(range(len(self.sizes)), 2)
+                    for source, filled in self.moves if filled == scoop and source != receiver
+                    for cleared, sink in self.moves if cleared == receiver and sink != scoop),
+                   default=math.inf)
 
     def jug(self, words):
         return self.sizes.index(numbers(words)[0]) if numbers(words) else OUTSIDE
@@ -124,9 +130,14 @@ def check_card(riddle, card, opening_words, rules):
     assert " ".join(card.texts()) == " ".join([opening_words, *labels, rules])
 
 
-def check_solution(riddle, answer, table, key):
+def in_moves(count):
+    return "1 move" if count == 1 else f"{count} moves"
+
+
+def check_solution(riddle, answer, table, key, is_kept):
     fewest, _ = riddle.explore()
-    stated, routine_length = numbers(answer)[:2]
+    stated = numbers(answer)[0]
+    assert answer.startswith(f"It takes {in_moves(stated)}, and no fewer will do.")
     history, captions, moves = [riddle.start], ["Start"], [None]
     header, start, *rows = [re.split(r" {2,}", row.strip()) for row in table.splitlines()]
     assert header == [f"{size} L" for size in riddle.sizes]
@@ -139,22 +150,29 @@ def check_solution(riddle, answer, table, key):
     assert [" ".join(row[:2]) for row in rows] == captions[1:]
     assert riddle.target in history[-1]
     assert stated == len(history) - 1 == fewest[riddle.target]
-    assert 5 <= stated <= 11
+    assert is_kept or 5 <= stated <= 11
 
     panels = key.panels()
     assert [levels_in(panel, riddle, riddle.target) for panel in panels] == history
     assert [panel.texts()[0] for panel in panels] == captions
     assert [panel.flow(max(riddle.sizes)) for panel in panels] == moves
 
-    parts = re.search(r"pouring (.*?) into (.*?), refill (.*?) whenever .* second (.*)", answer)
     first, last = (riddle.best_routine_length(refills_first) for refills_first in (True, False))
+    if is_kept and first == last == math.inf:
+        assert answer.endswith("will do. The obvious routine never gets there.")
+        assert key.bars() == []
+        return
+
+    routine_length = numbers(answer)[1]
+    assert f"The obvious routine takes {in_moves(routine_length)} at best" in answer
+    parts = re.search(r"pouring (.*?) into (.*?), refill (.*?) whenever .* second (.*)", answer)
     assert routine_length == min(first, last), "the stated count isn't the best routine's"
-    assert routine_length >= 2 * stated
+    assert is_kept or routine_length >= 2 * stated
     assert routine_length == riddle.routine_length(*map(riddle.jug, parts.groups()), first < last)
     turn = "first" if first < last else "last"
     assert answer.endswith(f"If both are due at once, the refill comes {turn}.")
-    assert key.bars() == [("This answer", stated, f"{stated} moves"),
-                          ("Obvious routine", routine_length, f"{routine_length} moves")]
+    assert key.bars() == [("This answer", stated, in_moves(stated)),
+                          ("Obvious routine", routine_length, in_moves(routine_length))]
 
 
 def gist(riddle, table):
@@ -191,24 +209,39 @@ def check_impossible(riddle, answer, key):
         assert (numbers(caption) + [0])[:2] == [amount, fewest[amount]]
 
 
-def check_mix(riddles, impossible_weeks):
-    for riddle in riddles:
+def shape(sizes):
+    return tuple(size // math.gcd(*sizes) for size in sorted(sizes))
+
+
+def check_mix(riddles, impossible_weeks, kept):
+    for number, riddle in enumerate(riddles, 1):
+        assert riddle.start[0] == sum(riddle.start) == (0 if riddle.has_tap else max(riddle.sizes))
+        if number in kept:
+            assert riddle.line() == kept[number]
+            continue
         assert len(riddle.sizes) == (3 if riddle.has_tap or riddle.may_waste else 4)
         assert riddle.sizes == sorted(set(riddle.sizes), reverse=True)
         assert 3 <= min(riddle.sizes) and 1 <= riddle.target < max(riddle.sizes) <= 24
-        assert riddle.start[0] == sum(riddle.start) == (0 if riddle.has_tap else max(riddle.sizes))
+        first = (number - 1) // 4 * 4
+        conditions = [(other.has_tap, other.may_waste) for other in riddles[first:first + 4]]
+        assert conditions.count((riddle.has_tap, riddle.may_waste)) == 1
 
-    shapes = {tuple(size // math.gcd(*riddle.sizes) for size in riddle.sizes) for riddle in riddles}
-    assert len(shapes) == len(riddles)
-    for first in range(0, 52, 4):
-        assert len({(riddle.has_tap, riddle.may_waste) for riddle in riddles[first:first + 4]}) == 4
-    assert len(impossible_weeks) == 4
-    for quarter, number in enumerate(impossible_weeks):
-        assert 2 <= number - 13 * quarter <= 12
+    assert len({shape(riddle.sizes) for riddle in riddles}) == len(riddles)
+    chosen = set(impossible_weeks) - set(kept)
+    for first in range(1, 53, 13):
+        quarter, middle = set(range(first, first + 13)), set(range(first + 1, first + 12))
+        is_settled = quarter & set(kept) & set(impossible_weeks) or middle <= set(kept)
+        assert len(chosen & quarter) == len(chosen & middle) == (0 if is_settled else 1)
+    assert 53 not in chosen
 
 
-def check_calendar(year, seed):
+def check_calendar(year, seed, kept={}):
+    """`kept` has a line without its week for each week that a book is to keep."""
     command = [os.environ["PROGRAM"], str(year), f"--seed={seed}"]
+    if kept:
+        with open("kept.txt", "w") as book:
+            book.writelines(f"{year:04}-W{number:02} {line}\n" for number, line in kept.items())
+        command += ["--book", "kept.txt"]
     printed = subprocess.check_output(command + ["--answers", "--out", "pictures"], text=True)
     rules, *weeks = printed.split("\nWeek ")
     assert len(weeks) == datetime.date(year, 12, 28).isocalendar()[1]
@@ -236,15 +269,18 @@ def check_calendar(year, seed):
             impossible_weeks.append(number)
             check_impossible(riddle, answer, key)
         else:
-            check_solution(riddle, answer, table[0], key)
+            check_solution(riddle, answer, table[0], key, number in kept)
             assert gist(riddle, table[0]) not in gists, "an earlier week has the same answer"
             gists.append(gist(riddle, table[0]))
 
-    check_mix(riddles, impossible_weeks)
+    check_mix(riddles, impossible_weeks, kept)
+    assert subprocess.check_output(command + ["--list"], text=True).splitlines() == [
+        f"{year:04}-W{number:02} {riddle.line()}" for number, riddle in enumerate(riddles, 1)]
 
 
-arguments = [int(word) for word in sys.argv[1:]] or [
-    2026, 0, 2027, 0, 2027, 4, 2027, 162, 1, -2**63, 9999, 2**63 - 1,
-]
-for year, seed in zip(arguments[::2], arguments[1::2]):
-    check_calendar(year, seed)
+if __name__ == "__main__":
+    arguments = [int(word) for word in sys.argv[1:]] or [
+        2026, 0, 2027, 0, 2027, 4, 2027, 162, 1, -2**63, 9999, 2**63 - 1,
+    ]
+    for year, seed in zip(arguments[::2], arguments[1::2]):
+        check_calendar(year, seed)

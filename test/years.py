@@ -1,0 +1,62 @@
+#!/usr/bin/env python3
+"""Makes year after year from one book, as README.md says to, until the book is used up."""
+import filecmp
+import os
+import random
+import subprocess
+
+import audit
+
+
+def run(*arguments):
+    command = [os.environ["PROGRAM"], *map(str, arguments)]
+    return subprocess.run(command, capture_output=True, text=True)
+
+
+def output_of(*arguments):
+    result = run(*arguments)
+    assert result.returncode == 0, result.stderr
+    return result.stdout
+
+
+def scrambled(line):
+    week, target, _, *sizes, conditions = line.split()
+    return " ".join([week, target, "from", *reversed(sizes), conditions])
+
+
+def check_list_remakes_its_year():
+    lines = [scrambled(line) for line in output_of(2026, "--seed=1", "--list").splitlines()]
+    random.Random(1).shuffle(lines)
+    with open("list.txt", "w") as book:
+        book.write("\n".join(lines))
+    assert (output_of(2026, "--seed=1", "--answers", "--out=first")
+            == output_of(2026, "--seed=2", "--answers", "--out=second", "--book=list.txt"))
+    names = os.listdir("first")
+    assert len(names) == 2 * 53
+    assert filecmp.cmpfiles("first", "second", names, shallow=False)[0] == names
+
+
+def check_years_never_repeat():
+    shapes, gists = set(), []
+    open("book.txt", "w").close()
+    year = 2027
+    while (listed := run(year, "--book=book.txt", "--list")).returncode == 0:
+        print(f"checking {year}")
+        with open("book.txt", "a") as book:
+            book.write(listed.stdout)
+        for week in output_of(year, "--book=book.txt", "--answers").split("\nWeek ")[1:]:
+            question, _, *table = week.split("\n\n")
+            riddle = audit.Riddle(audit.one_line(question))
+            assert audit.shape(riddle.sizes) not in shapes, "the book has these jugs"
+            shapes.add(audit.shape(riddle.sizes))
+            if table:
+                assert audit.gist(riddle, table[0]) not in gists, "the book has this answer"
+                gists.append(audit.gist(riddle, table[0]))
+        year += 1
+
+    assert listed.returncode == 1 and listed.stdout == "" and "no new riddle" in listed.stderr
+    assert 10 <= year - 2027 <= 11
+
+
+check_list_remakes_its_year()
+check_years_never_repeat()

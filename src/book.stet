@@ -1,6 +1,6 @@
 // An editor's book of riddles: those that a year keeps, and all that it mustn't repeat.
 import ./line { Flaw, Line }
-import ./repeats { are_apart, is_in_proportion, is_repeat }
+import ./repeats { apart_both_ways, are_apart, is_in_proportion, is_repeat }
 import ./riddle { Riddle }
 import ./week_name { WeekName, Year }
 
@@ -25,8 +25,19 @@ pub data Refusal { line_number: Int, reason: Text }
 pub fn Book.new(year: Year) -> Book { Book { year, riddles: [], by_week: Map() } }
 
 pub fn parse(text: Str, year: Year) -> Book {
+  claim if succeeds { result.year == year }
+
+  // No line is overlooked, or overruled by a later one.
+  claim if succeeds {
+    every row in text.lines() { is_ignored(row) or holds(result, line.parse(row)) }
+  }
+
   var book = Book(year)
-  for at, row in text.lines() {
+  rows = text.lines()
+  for at, row in rows {
+    invariant book.year == year
+    invariant every done in rows[..at] { is_ignored(done) or holds(book, line.parse(done)) }
+
     if is_ignored(row) { continue }
     book.add(line.parse(row)) catch e {
       reason: Text = match e {
@@ -44,6 +55,14 @@ pub fn parse(text: Str, year: Year) -> Book {
 fn is_ignored(row: Str) -> Bool { row.is_blank() or row.trim_start().starts_with("#") }
 
 fn Book.add(edit self, given: Line) {
+  claim @year == old @year
+  claim if succeeds { holds(self, given) }
+  claim every other: Line {
+    if holds(old self, other) { holds(self, other) }
+  }
+
+  claim every week, _ in @by_week { (old @by_week).has(week) or given.week == week }
+
   posed = riddle.pose(given.setup, given.target)
   if given.week is some(week) {
     if @by_week.get(week) is some(earlier) {
@@ -60,13 +79,14 @@ fn Book.add(edit self, given: Line) {
 
 fn Book.check_is_new(self, posed: Riddle) {
   claim succeeds == every week, kept in @by_week {
-    if week.year == @year { are_apart(kept, posed) }
+    if week.year == @year { are_apart(kept, posed) and are_apart(posed, kept) }
   }
 
   for week, kept in @by_week {
     if week.year != @year { continue }
     if is_in_proportion(kept.setup, posed.setup) { fail Clash.same_jugs(week) }
     if is_repeat(kept, posed) { fail Clash.same_answer(week) }
+    proof apart_both_ways(kept, posed)
   }
 }
 
@@ -80,3 +100,15 @@ fn Clash.reason(self) -> Text {
 
 // Returns the riddle that the book keeps for this week of its year, if any.
 pub fn Book.kept(self, number: Int) -> Riddle? { @by_week.get(WeekName { year: @year, number }) }
+
+// Whether the book has this line's riddle, and has it for the line's week if it names one.
+spec fn holds(book: Book, given: Line) -> Bool {
+  match given.week {
+    some(week) => book.by_week.get(week) is some(dated) and is_asked_by(dated, given)
+    none => any used in book.riddles { is_asked_by(used, given) }
+  }
+}
+
+spec fn is_asked_by(posed: Riddle, given: Line) -> Bool {
+  posed.setup == given.setup and posed.target == given.target
+}

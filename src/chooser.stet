@@ -2,7 +2,9 @@
 import random { Rng }
 import ./book { Book }
 import ./jugs { Conditions, Setup }
-import ./repeats { are_apart, are_scaled, is_in_proportion, is_repeat, share_answer }
+import ./repeats {
+  apart_both_ways, are_apart, are_scaled, is_in_proportion, is_repeat, share_answer,
+}
 import ./riddle { Kind, Riddle, is_for, merit }
 
 // A 2-liter jug would win far too many weeks, just by making the routine crawl.
@@ -20,18 +22,35 @@ pub data NoNewRiddle { week: Int }
 
 // Returns a riddle for each week of the book's year: the one that's kept, or else a new one.
 pub fn choose(book: Book, count: Size, edit rng: Rng) -> List<Riddle> {
-  claim if succeeds { result.size == count and follows(book, result) }
+  claim if succeeds {
+    result.size == count and every at, found in result { suits(book, at + 1, found) }
+  }
+
+  // No riddle has an earlier one's jugs or answer, scaled or not.
+  claim if succeeds {
+    every later in 0..result.size {
+      every earlier in 0..later { are_apart(result[earlier], result[later]) }
+    }
+  }
 
   kept = List.filled_by(count, at => book.kept(at + 1))
   all_conditions = deal_conditions(kept, edit rng)
   kinds = deal_kinds(kept, edit rng)
   var riddles = List<Riddle>(), earlier = copy book.riddles
   for at in 0..count {
-    invariant riddles.size == at and follows(book, riddles)
+    invariant riddles.size == at and every done, found in riddles { suits(book, done + 1, found) }
+    invariant every later in 0..at {
+      every before in 0..later { are_apart(riddles[before], riddles[later]) }
+    }
+
     invariant every used in book.riddles { earlier.has(used) }
     invariant every used in riddles { earlier.has(used) }
 
     if kept[at] is some(given) {
+      prove every before in 0..at { are_apart(riddles[before], given) } by {
+        if book.kept(before + 1) is none { apart_both_ways(given, riddles[before]) }
+      }
+
       riddles.push(given)
       continue
     }
@@ -171,13 +190,12 @@ fn falling_sizes(count: Int, at_most: Int) -> List<List<Int>> {
   all
 }
 
-// Whether these riddles, from week 1 on, are what the book asks for.
-pub spec fn follows(book: Book, riddles: [Riddle]) -> Bool {
-  every at, found in riddles {
-    match book.kept(at + 1) {
-      some(given) => found == given
-      none => has_best_target(found) and every used in book.riddles { are_apart(used, found) }
-    } and every before in riddles[..at] { are_apart(before, found) }
+// Whether a week has the riddle that the book keeps for it, or else a good one that repeats no
+// line.
+pub spec fn suits(book: Book, number: Int, found: Riddle) -> Bool {
+  match book.kept(number) {
+    some(given) => found == given
+    none => has_best_target(found) and every used in book.riddles { are_apart(used, found) }
   }
 }
 

@@ -89,3 +89,21 @@ proof fn scales_by(a: Setup, b: Setup, scale: (Int, Int)) {
 pub spec fn are_apart(a: Riddle, b: Riddle) -> Bool {
   not are_scaled(a.setup, b.setup) and not share_answer(a, b)
 }
+
+pub proof fn apart_both_ways(a: Riddle, b: Riddle) {
+  require are_apart(a, b)
+  claim are_apart(b, a)
+
+  spec ours = a.setup.sizes.sorted()
+  spec theirs = b.setup.sizes.sorted()
+  prove every scale: (Int, Int) {
+    if ours.size == theirs.size
+        and scale.0 > 0
+        and scale.1 > 0
+        and (every jug in 0..ours.size { theirs[jug] * scale.0 == ours[jug] * scale.1 }) {
+      are_scaled(a.setup, b.setup)
+    }
+  } by {
+    scales_by(a.setup, b.setup, (scale.1, scale.0))
+  }
+}

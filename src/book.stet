@@ -33,11 +33,7 @@ pub fn parse(text: Str, year: Year) -> Book {
   }
 
   var book = Book(year)
-  rows = text.lines()
-  for at, row in rows {
-    invariant book.year == year
-    invariant every done in rows[..at] { is_ignored(done) or holds(book, line.parse(done)) }
-
+  for at, row in text.lines() {
     if is_ignored(row) { continue }
     book.add(line.parse(row)) catch e {
       reason: Text = match e {

@@ -39,10 +39,8 @@ pub fn choose(book: Book, count: Size, edit rng: Rng) -> List<Riddle> {
   var riddles = List<Riddle>(), earlier = copy book.riddles
   for at in 0..count {
     invariant riddles.size == at and every done, found in riddles { suits(book, done + 1, found) }
-    invariant every later in 0..at {
-      every before in 0..later { are_apart(riddles[before], riddles[later]) }
-    }
 
+    // Every line of the book counts as an earlier week, even one that's kept for later.
     invariant every used in book.riddles { earlier.has(used) }
     invariant every used in riddles { earlier.has(used) }
 

@@ -1,6 +1,7 @@
 #!/usr/bin/env python3
 """Makes year after year from one book, as README.md says to, until the book is used up."""
 import filecmp
+import itertools
 import os
 import random
 import subprocess
@@ -58,5 +59,16 @@ def check_years_never_repeat():
     assert 10 <= year - 2027 <= 11
 
 
+def check_book_of_all_jugs():
+    with open("all.txt", "w") as book:
+        for count in (2, 3, 4):
+            for sizes in itertools.combinations(range(2, 25), count):
+                print("rejected 1 from", *sizes, "sealed", file=book)
+    result = run(2027, "--book=all.txt", "--out=unsaved")
+    assert result.returncode == 1 and result.stdout == "" and not os.path.exists("unsaved")
+    assert "no new riddle is left for week 1 " in result.stderr
+
+
 check_list_remakes_its_year()
 check_years_never_repeat()
+check_book_of_all_jugs()

@@ -56,7 +56,7 @@ A book is refused, with the line's number and the reason, if a line breaks that 
 - The obvious routine that an answer names keeps the conditions, and measures the target in just the stated moves. For a chosen riddle, that's at least twice the solution's. No routine is quicker, with any choice of jugs, whether it always refills first or always last. One that refills first is named only if it's quicker than all that refill last. If none is named, none gets there.
 - No week's jugs are an earlier week's scaled up or down, in any order.
 - No two weeks of a calendar have the same answer, scaled or not, as NOTES.md defines it.
-- No chosen week has the jugs or the answer of any line of the book, scaled or not.
+- No chosen week has the jugs or the answer of any line of the book, scaled or not. Where a line has several shortest solutions, that the one compared is the one its own year printed is only tested.
 - A kept week gets exactly its line's jugs, conditions and target, and no line is overlooked or overruled by a later one.
 - A line that's accepted is within the limits on jugs and targets. That a line's words are read rightly, and that a good book is accepted, is only tested.
 - No other target would give a chosen week's jugs and conditions a better riddle of the same kind, solvable or impossible, by the rating in NOTES.md.

@@ -1,7 +1,7 @@
 # Notes
 
 ## Open questions about the spec
-None.
+- Should `--easy-first` move a riddle that the book keeps? Its ticket has all the year's solvable riddles trade weeks, but doesn't mention kept weeks, and moving one would break rule 11. So a kept week stays, and the chosen weeks trade around it. A hard riddle that's kept for January stays in January, and the option changes nothing in a year that's all kept.
 
 ## Rules that must always hold
 1. Every pour stops only when one jug is empty or the other is full, and all amounts are whole numbers.
@@ -14,8 +14,10 @@ None.
 8. No two weeks of a calendar have the same answer, scaled or not.
 9. No obvious routine, in either order, beats the count that an answer states, and the routine that it names takes just that many moves.
 10. No chosen week repeats the jugs or the answer of any other week or any line of the book, scaled or not.
-11. A kept week gets exactly its riddle. So a year's list, given as the book, makes the same text and pictures with any seed.
+11. A kept week gets exactly its riddle, even with `--easy-first`. So a year's list, given as the book, makes the same text and pictures with any seed.
 12. The book is never changed. A run that's refused, or finds no new riddle, prints nothing on standard output and saves nothing.
+13. `--easy-first` only rearranges. The year has the same riddles as without it, each once, and each with the same answer.
+14. With `--easy-first`, every week has the same conditions as without it, and the same weeks are impossible.
 
 ## Other rules
 - A riddle is solved when any one jug holds exactly the target. A fill, a pour and an emptying each count as one move.
@@ -40,5 +42,6 @@ None.
 - A kept riddle's answer may have any length, and needn't beat the routine. It may repeat another year's riddle or a rejected one. One move is written "1 move", and with two jugs "the other is empty".
 - A book's week is written just as in the pictures' names, with four digits and two. Words are in lower case, and numbers are plain digits. Extra spaces and tabs, even before a `#`, CR LF and a byte-order mark are fine. A comment can't follow a riddle on its line.
 - A refusal names the first line that's at fault, counting blank lines and comments. Two lines that give one week different riddles are refused in any year, and not only the one being made.
-- `--week` cuts one week from the whole year, so it fails if any week has no new riddle. `--list` goes with `--week` and `--out`.
+- `--easy-first` makes the year as usual, and then the solvable riddles of chosen weeks trade weeks with those that have the same conditions. The fewest moves come first, and ties keep their order. Impossible riddles stay where they are. A run that fails does so just as without the option, and names the same week.
+- `--week` cuts one week from the whole year, after any `--easy-first`, so it fails if any week has no new riddle. `--list` goes with `--week` and `--out`.
 - It's a wrong command line if `--out` would save a picture over the book.

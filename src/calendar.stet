@@ -3,6 +3,7 @@ import random
 import time { Date }
 import ./book { Book }
 import ./chooser
+import ./order
 import ./repeats { are_apart }
 import ./riddle { Riddle }
 import ./week_name { WeekName, Year, week_count }
@@ -10,7 +11,7 @@ import ./week_name { WeekName, Year, week_count }
 pub data Week { year: Year, number: Int, monday: Date, riddle: Riddle }
 
 // Makes the book's year. The same book and seed always give the same calendar.
-pub fn make(book: Book, seed: Int) -> List<Week> {
+pub fn make(book: Book, seed: Int, easy_first: Bool = false) -> List<Week> {
   // No two weeks have the same jugs or answer, scaled or not.
   claim if succeeds {
     every later in 0..result.size {
@@ -38,7 +39,8 @@ pub fn make(book: Book, seed: Int) -> List<Week> {
   year = book.year
   starts = mondays(year)
   var rng = random.stream(seed, year)
-  riddles = chooser.choose(book, starts.size, edit rng)
+  chosen = chooser.choose(book, starts.size, edit rng)
+  riddles = if easy_first { order.easy_first(chosen, book) } else { chosen }
   List.filled_by(starts.size, at => Week {
     year,
     number: at + 1,

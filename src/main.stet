@@ -1,4 +1,4 @@
-// jugs YEAR [--seed N] [--book FILE] [--week N] [--answers | --list] [--out FOLDER]
+// jugs YEAR [--seed N] [--book FILE] [--easy-first] [--week N] [--answers | --list] [--out FOLDER]
 import cli
 import io
 import system { unquoted_line }
@@ -14,6 +14,7 @@ data Options {
   year: Year,
   seed: Int = 0,      // another number gives another calendar
   book: cli.File?,    // keep this file's weeks, and repeat none of its riddles
+  easy_first: Bool,   // put the riddles in order, easiest first; kept weeks stay
   week: WeekNumber?,  // make only this week's riddle
   answers: Bool,      // print each riddle's answer too
   list: Bool,         // print just a line for each week
@@ -34,7 +35,7 @@ fn read_book(options: Options) -> Book {
 
 // A single week is cut from the whole year, since its riddle depends on the others.
 fn wanted_weeks(given: Book, options: Options) -> List<Week> {
-  weeks = calendar.make(given, options.seed)
+  weeks = calendar.make(given, options.seed, options.easy_first)
   number = options.week else return weeks
   [weeks[number - 1]]
 }

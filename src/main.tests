@@ -711,3 +711,36 @@ test "a year that's chosen around last year's book is put in order" with scenari
       """
   })
 }
+
+test "--easy-first leaves a kept week its riddle" with scenarios {
+  with_tool(() => {
+    // This takes 9 moves, and moves to week 48 if it isn't kept.
+    kept = "2027-W01 22 from 24 18 7 drain\n"
+    write_file("book.txt", kept)
+    expect run_command("2027 --book book.txt --easy-first --week 1 --list").stdout == kept
+
+    for list in [list_of_2027, easy_list_of_2027] {
+      write_file("book.txt", list)
+      expect run_command("2027 --book book.txt --seed 9 --easy-first --list").stdout == list
+    }
+  })
+}
+
+test "a run fails in the same way with --easy-first" with scenarios {
+  set_time_limit(120s)
+  with_tool(() => {
+    expect refusal_of("2027 --easy-first --week 53", "", 2).contains("2027 has only 52 weeks")
+    expect refusal_of("2027 --easy-first --list --answers", "", 2)
+      == refusal_of("2027 --list --answers", "", 2)
+    expect refusal_of("2027 --easy-first", "nonsense", 2) == refusal_of("2027", "nonsense", 2)
+    expect refusal_of("2028 --easy-first --week 1", worn_out_book(), 1)
+      == "jugs: no new riddle is left for week 10 (2028-W10)\n"
+  })
+}
+
+test "the help shows --easy-first" with scenarios {
+  with_tool(() => {
+    run = run_command("--help")
+    expect run.exit_code == 0 and run.stdout.contains("--easy-first")
+  })
+}

@@ -1,0 +1,60 @@
+#!/usr/bin/env python3
+"""Compares calendars with and without --easy-first, by their printed words and their pictures."""
+import filecmp
+import os
+import re
+import subprocess
+from pathlib import Path
+
+
+def output_of(*arguments):
+    return subprocess.check_output([os.environ["PROGRAM"], *map(str, arguments)], text=True)
+
+
+def expected_sources(conditions, moves, kept):
+    """Gives each week in turn the shortest riddle that's left for it, or the first that ties."""
+    left = [at for at, count in enumerate(moves) if count is not None and at + 1 not in kept]
+    traders, sources = set(left), list(range(len(moves)))
+    for at in sorted(traders):
+        _, sources[at] = min((moves[other], other) for other in left
+                             if conditions[other] == conditions[at])
+        left.remove(sources[at])
+    return sources
+
+
+def check(year, seed, kept={}):
+    """`kept` has a line without its week for each week that a book is to keep."""
+    print(f"checking {year}, with seed {seed}")
+    Path("kept.txt").write_text("".join(f"{year:04}-W{n:02} {line}\n" for n, line in kept.items()))
+    plain = [year, f"--seed={seed}", "--book=kept.txt"]
+    names, lines = zip(*(row.split(" ", 1) for row in output_of(*plain, "--list").splitlines()))
+    rules, *weeks = output_of(*plain, "--answers").split("\nWeek ")
+    headings, bodies = zip(*(week.split("\n", 1) for week in weeks))
+    moves = [int(found[1]) if (found := re.search(r"It takes (\d+)", body)) else None
+             for body in bodies]
+    sources = expected_sources([line.split()[-1] for line in lines], moves, kept)
+    assert sources != sorted(sources), "this year would show nothing"
+
+    listed = output_of(*plain, "--easy-first", "--list")
+    assert listed.splitlines() == [f"{name} {lines[at]}" for name, at in zip(names, sources)]
+    printed = output_of(*plain, "--easy-first", "--answers", f"--out={year}/easy")
+    assert printed == "\nWeek ".join(
+        [rules, *(f"{heading}\n{bodies[at]}" for heading, at in zip(headings, sources))])
+
+    # The list, given as the book, makes the same year without the option. So the pictures are
+    # just those of each riddle in its new week.
+    Path("list.txt").write_text(listed)
+    assert output_of(year, "--book=list.txt", "--answers", f"--out={year}/remade") == printed
+    pictures = sorted(os.listdir(f"{year}/easy"))
+    assert pictures == [f"{name}-{side}.svg" for name in names for side in ("key", "riddle")]
+    assert filecmp.cmpfiles(f"{year}/easy", f"{year}/remade", pictures, shallow=False)[0] == pictures
+
+
+check(2027, 0)
+check(9999, 2**63 - 1)
+check(2026, 5, {
+    1: "12 from 24 23 tap+drain",  # 44 moves
+    13: "1 from 24 2 sealed",  # impossible
+    18: "1 from 9 4 drain",  # no routine
+    53: "1 from 3 2 sealed",  # one move
+})

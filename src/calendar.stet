@@ -64,3 +64,15 @@ pub fn Week.heading(self) -> Text {
   month = time.month_names[@monday.month - 1]
   "Week {@number} of {@year}, from Monday, {month} {@monday.day}"
 }
+
+// The easy order has the riddles of the usual one, and each week keeps its conditions and its kind.
+pub proof fn easy_first_only_rearranges(book: Book, seed: Int) {
+  claim if make(book, seed, false) succeeds and make(book, seed, true) succeeds {
+    usual = make(book, seed, false).map(week => week.riddle)
+    easy = make(book, seed, true).map(week => week.riddle)
+    is_permutation(easy, usual) and every at, found in easy {
+      found.setup.conditions == usual[at].setup.conditions
+        and found.is_impossible() == usual[at].is_impossible()
+    }
+  }
+}

@@ -1,33 +1,195 @@
 // Puts a year's riddles in order, so that they get harder as it goes on.
 import ./book { Book }
 import ./jugs { Conditions }
+import ./repeats { apart_both_ways, are_apart }
 import ./riddle { Riddle }
 
 // The riddles are those of the book's year, starting with week 1.
 pub fn easy_first(riddles: [Riddle], book: Book) -> List<Riddle> {
-  sources(riddles, book).map(from => riddles[from])
+  // It only rearranges: the same riddles, each once, and each with its answer.
+  claim is_permutation(result, riddles)
+
+  // Each week has the conditions that it had, and the same weeks are impossible.
+  claim result.size == riddles.size and every at, found in result {
+    found.setup.conditions == riddles[at].setup.conditions
+      and found.is_impossible() == riddles[at].is_impossible()
+  }
+
+  // An impossible riddle stays where it is, and so does a kept one.
+  claim every at, found in riddles {
+    if found.is_impossible() or book.kept(at + 1) is not none { result[at] == found }
+  }
+
+  // No riddle comes before an easier one that it could trade with.
+  claim every later in 0..result.size {
+    every earlier in 0..later {
+      if may_trade(riddles, book, earlier, later) {
+        length(result[earlier]) <= length(result[later])
+      }
+    }
+  }
+
+  // Each week gets the riddle that `sources` names, whose claims settle ties too.
+  claim every at, source in sources(riddles, book) { result[at] == riddles[source] }
+
+  // If no riddle repeated an earlier one, none does now.
+  claim if has_no_repeats(riddles) { has_no_repeats(result) }
+
+  from = sources(riddles, book)
+  proof shuffles(riddles, from)
+  ordered = List.filled_by(riddles.size, at => riddles[from[at]])
+  prove identical(ordered[..], from.map(at => riddles[at]))
+  prove if has_no_repeats(riddles) { has_no_repeats(ordered) } by {
+    prove every later in 0..from.size {
+      every earlier in 0..later { are_apart(ordered[earlier], ordered[later]) }
+    } by {
+      if from[later] < from[earlier] { apart_both_ways(ordered[later], ordered[earlier]) }
+    }
+  }
+
+  ordered
 }
 
 // Returns, for each week's position, the position that its new riddle comes from.
 fn sources(riddles: [Riddle], book: Book) -> List<Int> {
-  positions = List.filled_by(riddles.size, at => at)
-  var from = copy positions
-  for conditions in Conditions.all {
-    traders = positions.filter(at => {
-      riddles[at].setup.conditions == conditions
-        and not riddles[at].is_impossible()
-        and book.kept(at + 1) is none
-    })
+  claim are_fair_trades(riddles, book, result)
 
-    // The sort is stable, so riddles that tie stay in order.
-    by_length = traders.sorted_by(at => move_count(riddles[at]))
-    for rank, at in traders { from[at] = by_length[rank] }
+  // The fewest moves come first, and riddles that tie stay in the order that they had.
+  claim every conditions: Conditions { is_in_order(riddles, book, result, conditions) }
+
+  var from = List.filled_by(riddles.size, at => at)
+  for done, conditions in Conditions.all {
+    invariant are_fair_trades(riddles, book, from)
+    invariant every before in Conditions.all[..done] { is_in_order(riddles, book, from, before) }
+
+    weeks = traders(riddles, book, conditions)
+    sorted = shortest_first(riddles, weeks)
+    prove every at in sorted { is_trader(riddles, book, conditions, at) }
+    spec earlier = from
+    place(edit from, weeks, sorted)
+    prove every at in 0..from.size {
+      if is_trader(riddles, book, conditions, at) {
+        is_trader(riddles, book, conditions, from[at])
+      } else {
+        from[at] == earlier[at] and not is_trader(riddles, book, conditions, from[at])
+      }
+    }
+
+    prove is_in_order(riddles, book, from, conditions)
+    prove from.all_distinct(at => at)
   }
 
   from
 }
 
+// Returns the positions of the chosen, solvable riddles that have these conditions.
+fn traders(riddles: [Riddle], book: Book, conditions: Conditions) -> List<Int> {
+  claim result.strictly_sorted((a, b) => a < b)
+  claim every at: Int { result.has(at) == is_trader(riddles, book, conditions, at) }
+
+  var weeks = List<Int>()
+  for at, found in riddles {
+    if found.is_impossible() or book.kept(at + 1) is not none { continue }
+    if found.setup.conditions == conditions { weeks.push(at) }
+  }
+
+  weeks
+}
+
+fn shortest_first(riddles: [Riddle], weeks: [Int]) -> List<Int> {
+  proved require weeks.strictly_sorted((a, b) => a < b)
+  proved require every at in weeks { 0 <= at < riddles.size and riddles[at].answer is :solved(_) }
+  claim is_permutation(result, weeks)
+  claim result.strictly_sorted((a, b) => goes_before(riddles, a, b))
+
+  weeks.sorted_by(at => (move_count(riddles[at]), at))
+}
+
+fn place(edit from: List<Int>, weeks: [Int], sorted: [Int]) {
+  proved require weeks.strictly_sorted((a, b) => a < b) and sorted.size == weeks.size
+  proved require every at in weeks { 0 <= at < from.size }
+  claim from.size == old from.size
+  claim every rank, at in weeks { from[at] == sorted[rank] }
+  claim every at in 0..from.size { weeks.has(at) or from[at] == (old from)[at] }
+
+  for rank, at in weeks { from[at] = sorted[rank] }
+}
+
 fn move_count(solvable: Riddle) -> Int {
   :solved(solution) = solvable.answer else panic("impossible riddles aren't put in order")
   solution.moves.size
+}
+
+// Whether both weeks are chosen and solvable, and have the same conditions.
+spec fn may_trade(riddles: [Riddle], book: Book, a: Int, b: Int) -> Bool {
+  is_free(riddles, book, a)
+    and is_free(riddles, book, b)
+    and riddles[a].setup.conditions == riddles[b].setup.conditions
+}
+
+spec fn is_free(riddles: [Riddle], book: Book, at: Int) -> Bool {
+  0 <= at < riddles.size and riddles[at].answer is :solved(_) and book.kept(at + 1) is none
+}
+
+// Whether the first riddle has fewer moves, or ties and was earlier.
+spec fn goes_before(riddles: [Riddle], a: Int, b: Int) -> Bool {
+  0 <= a < riddles.size
+    and 0 <= b < riddles.size
+    and (length(riddles[a]) < length(riddles[b])
+      or (length(riddles[a]) == length(riddles[b]) and a < b))
+}
+
+spec fn has_no_repeats(riddles: [Riddle]) -> Bool {
+  every later in 0..riddles.size {
+    every earlier in 0..later { are_apart(riddles[earlier], riddles[later]) }
+  }
+}
+
+spec fn length(found: Riddle) -> Int {
+  if found.answer is :solved(solution) { solution.moves.size } else { 0 }
+}
+
+spec fn is_trader(riddles: [Riddle], book: Book, conditions: Conditions, at: Int) -> Bool {
+  is_free(riddles, book, at) and riddles[at].setup.conditions == conditions
+}
+
+// Whether each week has its own riddle or one that it may trade for, and no two have the same.
+spec fn are_fair_trades(riddles: [Riddle], book: Book, from: [Int]) -> Bool {
+  from.size == riddles.size
+    and from.all_distinct(at => at)
+    and every at, source in from { source == at or may_trade(riddles, book, at, source) }
+}
+
+spec fn is_in_order(riddles: [Riddle], book: Book, from: [Int], conditions: Conditions) -> Bool {
+  every later in 0..from.size {
+    every earlier in 0..later {
+      if is_trader(riddles, book, conditions, earlier)
+          and is_trader(riddles, book, conditions, later) {
+        goes_before(riddles, from[earlier], from[later])
+      }
+    }
+  }
+}
+
+proof fn shuffles(riddles: [Riddle], from: [Int]) {
+  require from.size == riddles.size, from.all_distinct(at => at)
+  require every at in from { 0 <= at < riddles.size }
+  claim is_permutation(from.map(at => riddles[at]), riddles)
+
+  spec positions = range_list(0, riddles.size)
+  pigeonhole_in_range(from, at => at, 0, riddles.size)
+  prove every at in positions { from.has(at) }
+  prove every at in from + positions { from.count_of(at) == 1 and positions.count_of(at) == 1 } by {
+    occurs_once(from, at)
+    occurs_once(positions, at)
+  }
+
+  prove is_permutation(from, positions)
+  permutation_map(from, positions, at => riddles[at])
+  prove positions.map(at => riddles[at]) == riddles
+}
+
+proof fn occurs_once(items: [Int], item: Int) {
+  require items.all_distinct(at => at)
+  claim items.count_of(item) == if items.has(item) { 1 } else { 0 }
 }

@@ -185,6 +185,8 @@ proof fn shuffles(riddles: [Riddle], from: [Int]) {
   }
 
   prove is_permutation(from, positions)
+
+  // Rearranging the positions rearranges the riddles that are at them.
   permutation_map(from, positions, at => riddles[at])
   prove positions.map(at => riddles[at]) == riddles
 }

@@ -8,6 +8,7 @@
     tmp/jugs 2027 --week 7 --answers    # one riddle, with its answer
     tmp/jugs 2027 --list                # just a line for each week
     tmp/jugs 2027 --seed 5              # another calendar for the same year
+    tmp/jugs 2027 --easy-first          # the same riddles, getting harder
     tmp/jugs 2027 --out out/calendar    # save the pictures too
 
 The same year and seed always give the same calendar, in about a second. No two of its weeks have the same answer. But without a book, it may repeat another year's riddles.
@@ -18,6 +19,15 @@ The same year and seed always give the same calendar, in about a second. No two 
 - `2027-W07-key.svg` draws the water levels after each move, and compares the answer with the obvious routine. For an impossible riddle, it shows which amounts can be reached.
 
 It exits with 2 for a wrong command line, or a book that it can't read or refuses. It exits with 1 if it finds no new riddle for a week, or can't write its output. A closed pipe, as with `| head`, ends it quietly with 141.
+
+## Starting the year gently
+`--easy-first` makes the year as usual, and then lets solvable riddles with the same conditions trade weeks, so that those with the fewest moves come first. Riddles that tie stay in order. Every week has the conditions that it had, and impossible riddles stay where they are.
+
+It goes with all the other options. A riddle takes the heading, the date and the picture names of the week that it lands in, and `--week` cuts one week from the new order.
+
+**A week that a book keeps never moves,** however hard its riddle is. The other weeks trade around it. So for a gentle year in a book, give `--easy-first` when you first save its list. It changes nothing once the book keeps every week.
+
+    tmp/jugs 2028 --book book.txt --easy-first --list >> book.txt
 
 ## Keeping a book
 `--book FILE` reads lines like those of `--list`, and never changes the file.
@@ -58,6 +68,8 @@ A book is refused, with the line's number and the reason, if a line breaks that 
 - No two weeks of a calendar have the same answer, scaled or not, as NOTES.md defines it.
 - No chosen week has the jugs or the answer of any line of the book, scaled or not. Where a line has several shortest solutions, that the one compared is the one its own year printed is only tested.
 - A kept week gets exactly its line's jugs, conditions and target, and no line is overlooked or overruled by a later one.
+- With `--easy-first`, a year has the same riddles as without it, each once and with the same answer. Every week has the same conditions, and the same weeks are impossible. What's said above of repeats and of kept weeks holds in either order.
+- Putting a year in order leaves impossible and kept riddles where they are. Of the others that share their conditions, the fewest moves come first, and ties stay in order. That the option turns this on, and that `--week` is cut afterward, is only tested.
 - A line that's accepted is within the limits on jugs and targets. That a line's words are read rightly, and that a good book is accepted, is only tested.
 - No other target would give a chosen week's jugs and conditions a better riddle of the same kind, solvable or impossible, by the rating in NOTES.md.
 - Given sets of jugs in some order, the chooser's riddle is as good as any from the first six that are new, and whose best riddle has a new answer. For jugs whose best targets or shortest solutions tie, with some new and some not, the proof allows either skipping or counting them, and which happens is only tested. It gives up only if no such set is left, with the same allowance for ties. That each week gives it a shuffle of the right sets is only tested too.
@@ -70,6 +82,7 @@ The proofs stop at the riddle that's found, before it's put into words or drawn.
 - That every text in those pictures stays on the paper and in its panel, and clear of other text and drawings. It's measured in DejaVu Sans, which is wider than the Helvetica or Arial that the pictures ask for.
 - That with no book every week of the year gets a riddle, and no seed can leave a week with fewer than six sets of jugs to choose from.
 - That a book lasts about ten years, and that a year's list, given as the book, makes the same text and pictures with another seed. test/years.py tries both.
+- That with `--easy-first` the printed riddles, the answers, the list and the pictures all show the new order. test/easy_first.py compares three years with and without it, one with kept weeks. And that a run fails in the same way with it.
 - Which lines are ignored or refused, and that a run that's refused or finds no new riddle prints and saves nothing.
 - The sizes of the chosen jugs, and the mix of conditions and of impossible riddles, with and without kept weeks.
 - That a calendar stays the same between runs and, for the list of 2027 and a few other pinned weeks, between versions.
@@ -85,6 +98,6 @@ The program stops if a jug is too big to draw, which can't happen with today's s
 | routine, riddle | The obvious routine, and what makes a riddle good |
 | repeats | When two riddles have the same jugs or answer |
 | week_name, line, book | A week's name, a line of a list or a book, and a whole book |
-| chooser, calendar | Which riddle each week gets |
+| chooser, order, calendar | Which riddle each week gets, and how `--easy-first` moves them |
 | wording, printout | The words, and the printed text |
 | card, key, shelf, svg | The two pictures, the jugs in them, and the sheet that they're drawn on |

@@ -11,7 +11,7 @@
     tmp/jugs 2027 --easy-first          # the same riddles, getting harder
     tmp/jugs 2027 --out out/calendar    # save the pictures too
 
-The same year and seed always give the same calendar, in about a second. No two of its weeks have the same answer. But without a book, it may repeat another year's riddles.
+The same year and seed always give the same calendar, in about a second. No two of its weeks print the same answer. But without a book, it may repeat another year's riddles.
 
 `--out` saves two SVG pictures for each week:
 
@@ -60,21 +60,37 @@ A book is refused, with the line's number and the reason, if a line breaks that 
 **A book should last about ten years.** Then some week has "no new riddle", and it's time to take out the oldest years or start a new book. Every line is solved on each run. A full book takes a few seconds, but a line of your own with four large jugs and a tap adds up to a fifth of a second.
 
 ## What's proved
+**Pouring and answers,** whether a week is chosen or kept:
 - A pour stops only when one jug is empty or the other is full, and spills nothing. Water never appears without a tap, or disappears where waste is forbidden.
-- Each riddle's solution keeps its conditions and leaves the target in a jug, and no shorter sequence of moves does, whether it's chosen or kept. A chosen one has 5 to 11 moves.
-- No sequence of moves, however long, solves an impossible riddle. Its target does fit in a jug. Its list of the amounts that can be measured is exact, as is the fewest moves for each.
-- The obvious routine that an answer names keeps the conditions, and measures the target in just the stated moves. For a chosen riddle, that's at least twice the solution's. No routine is quicker, with any choice of jugs, whether it always refills first or always last. One that refills first is named only if it's quicker than all that refill last. If none is named, none gets there.
-- No week's jugs are an earlier week's scaled up or down, in any order.
-- No two weeks of a calendar have the same answer, scaled or not, as NOTES.md defines it.
-- No chosen week has the jugs or the answer of any line of the book, scaled or not. Where a line has several shortest solutions, that the one compared is the one its own year printed is only tested.
-- A kept week gets exactly its line's jugs, conditions and target, and no line is overlooked or overruled by a later one.
-- With `--easy-first`, a year has the same riddles as without it, each once and with the same answer. Every week has the same conditions, and the same weeks are impossible. What's said above of repeats and of kept weeks holds in either order.
-- Putting a year in order leaves impossible and kept riddles where they are. Of the others that share their conditions, the fewest moves come first, and ties stay in order. That the option turns this on, and that `--week` is cut afterward, is only tested.
-- A line that's accepted is within the limits on jugs and targets. That a line's words are read rightly, and that a good book is accepted, is only tested.
-- No other target would give a chosen week's jugs and conditions a better riddle of the same kind, solvable or impossible, by the rating in NOTES.md.
-- Given sets of jugs in some order, the chooser's riddle is as good as any from the first six that are new, and whose best riddle has a new answer. For jugs whose best targets or shortest solutions tie, with some new and some not, the proof allows either skipping or counting them, and which happens is only tested. It gives up only if no such set is left, with the same allowance for ties. That each week gives it a shuffle of the right sets is only tested too.
+- Each answer keeps its riddle's conditions and leaves the target in a jug. No shorter sequence of moves does.
+- No sequence of moves, however long, solves an impossible riddle, though its target fits in a jug. Its list of the amounts that can be measured is exact, as is the fewest moves for each.
+- The obvious routine that an answer names keeps the conditions, and measures the target in just the stated moves. No routine is quicker, with any choice of jugs, whether it always refills first or always last. In a tie, one that refills last is named.
+- If no routine is named, none gets there. But a routine needs a way to refill one jug and to clear another. So with just two jugs, there's none unless there's both a tap and a drain, however easy the riddle is.
 
-The proofs stop at the riddle that's found, before it's put into words or drawn. They're about runs that finish, and don't rule out a crash or an endless loop.
+**Repeats,** scaled or not:
+- No two weeks of a calendar have the same jugs or the same answer.
+- No chosen week has the jugs or the answer of any riddle in the book.
+
+Only one shortest answer is compared for each riddle, so one week's answer may still solve another in as few moves. That a riddle in the book is compared by the answer that its own year printed is only tested.
+
+**The book:**
+- Every riddle that's read from a book is within the limits on jugs and targets, and none is dropped or overruled by a later line.
+- A kept week gets exactly the jugs, conditions and target that were read for it.
+
+The reading itself is only tested: that just blank lines and comments are ignored, that a line's words are read rightly, and that a good book is accepted.
+
+**Choosing:**
+- A chosen riddle is impossible, or else takes 5 to 11 moves where the obvious routine takes at least twice as many.
+- No other target would give its jugs and conditions a better riddle of the same kind, solvable or impossible, by the rating in NOTES.md.
+- Given a list of sets of jugs, the chooser picks a riddle as good as any from the first six that it can use, and gives up only if it can use none. It can use new jugs whose best riddle has a new answer. If several riddles tie for a set's best and only some are new, it may skip that set.
+
+That each week gets the chooser's pick from a shuffle of the right jugs is only tested.
+
+**`--easy-first`:**
+- A year has the same riddles as without it, each once and with the same answer. Every week has the same conditions, and the same weeks are impossible. The rules above hold in either order.
+- Putting a year in order leaves impossible and kept riddles where they are. Among the others with the same conditions, the fewest moves come first, and ties stay in order. That the option turns this ordering on is only tested.
+
+The proofs cover the riddles that are found, and not how they're put into words or drawn. They're about runs that finish, and don't rule out a crash or an endless loop.
 
 ## What's only tested
 - That the words say what was found. test/audit.py solves six whole calendars again from their printed words, and test/kept.py two more with kept weeks. It checks each answer, each routine and each reason why a riddle is impossible, and that no answer is printed twice.
@@ -86,6 +102,7 @@ The proofs stop at the riddle that's found, before it's put into words or drawn.
 - Which lines are ignored or refused, and that a run that's refused or finds no new riddle prints and saves nothing.
 - The sizes of the chosen jugs, and the mix of conditions and of impossible riddles, with and without kept weeks.
 - That a calendar stays the same between runs and, for the list of 2027 and a few other pinned weeks, between versions.
+- That a calendar has all the weeks of its year, each with the right date, and that `--week` cuts the right one, after any `--easy-first`.
 - The command line, the exit codes and the saving of files.
 
 ## What's checked as it runs

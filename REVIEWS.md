@@ -4,7 +4,7 @@
 **No bug was found.** The cases under "For the owner to decide" keep the written rules, but could hurt a user.
 
 ### What was tried
-- test/audit.py on 24 more calendars, with random years and seeds. Fourteen had 18 to 50 random kept riddles, with two to four jugs. Six pictures were looked at in a browser.
+- test/audit.py on 24 more calendars, with random years and seeds. Fifteen had 18 to 50 random kept riddles, with two to four jugs. Six pictures were looked at in a browser.
 - `--easy-first` against a separate sort, for 2027 to 2126. No solvable riddle in the first four weeks took more than 7 moves.
 - Twelve books, filled year by year until they ran out. Each lasted 10 or 11 years. Six were printed again, and no jugs or answer came twice. Each week of 2027 was also rejected in turn, and only that week changed.
 - Books with a byte-order mark, CR LF, UTF-16, stray bytes, odd numbers and repeated lines. Books that were cut short, piped in, linked, or inside the `--out` folder.

@@ -44,4 +44,4 @@
 - A refusal names the first line that's at fault, counting blank lines and comments. Two lines that give one week different riddles are refused in any year, and not only the one being made.
 - `--easy-first` makes the year as usual, and then the solvable riddles of chosen weeks trade weeks with those that have the same conditions. The fewest moves come first, and ties keep their order. Impossible riddles stay where they are. A run that fails does so just as without the option, and names the same week.
 - `--week` cuts one week from the whole year, after any `--easy-first`, so it fails if any week has no new riddle. `--list` goes with `--week` and `--out`.
-- It's a wrong command line if `--out` would save a picture over the book.
+- It's a wrong command line if `--out` would save a picture over the book, or if any option is given twice, even with the same value or as both `-o` and `--out`. The message names the option.

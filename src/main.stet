@@ -27,6 +27,23 @@ Options is cli.Cli {
   year as "YEAR", book as "--book FILE", out as "-o --out FOLDER"
 }
 
+fn read_options() -> Options {
+  options = cli.read<Options>("jugs", reject_repeats: true)
+
+  // That lets a flag be repeated. No value or operand that it accepts starts with two dashes.
+  var seen = Set<Text>()
+  for argument in Env.args() {
+    word: Text = "{argument}"
+    if word.starts_with("--") and seen.has(word) {
+      fail cli.invalid("jugs", "{unquoted_line(word)} was given twice")
+    }
+
+    seen.add(word)
+  }
+
+  options
+}
+
 // Bytes that aren't UTF-8 do no harm in a comment, and break the form of any other line.
 fn read_book(options: Options) -> Book {
   file = options.book else return Book(options.year)
@@ -60,7 +77,7 @@ fn save_pictures(weeks: [Week], folder: Path, book_file: Path?) {
 }
 
 fn main() -> u8 {
-  options = cli.read<Options>("jugs") catch e { return cli.report(e) }
+  options = read_options() catch e { return cli.report(e) }
   last_week = week_count(options.year)
   if options.week is some(number) and number > last_week {
     return cli.report(cli.invalid("jugs", "{options.year} has only {last_week} weeks"))

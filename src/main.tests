@@ -773,3 +773,12 @@ test "any option that's given twice is named, however it's spelled" with scenari
     }
   })
 }
+
+test "a book whose last line has no ending is refused" with scenarios {
+  with_tool(() => {
+    expect refusal_of("2028 --list", "2027-W01 22 from 24 18 7 drain\n\n# 2028", 2)
+      == "jugs: line 3 of the book: it may be cut off; if it's whole, end it with a newline\n"
+    expect refusal_of("2027 --week 2 --list", "2027-W02 21 from 23 20 13 tap", 2)
+      == "jugs: line 1 of the book: it may be cut off; if it's whole, end it with a newline\n"
+  })
+}

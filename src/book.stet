@@ -32,6 +32,9 @@ pub fn parse(text: Str, year: Year) -> Book {
     every row in text.lines() { is_ignored(row) or holds(result, line.parse(row)) }
   }
 
+  // Its last line is whole, so no line that's added to the file can become part of it.
+  claim if succeeds and text.lines().last() is some(row) { row.is_blank() or text.ends_with("\n") }
+
   var book = Book(year)
   for at, row in text.lines() {
     if is_ignored(row) { continue }

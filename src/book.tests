@@ -60,3 +60,29 @@ test "impossible riddles have no answer to repeat" {
   book = book_of(["2027-W01 1 from 6 4 tap", "2027-W02 1 from 10 4 tap"])
   expect book.riddles.count(found => found.is_impossible()) == 2
 }
+
+const unended = "it may be cut off; if it's whole, end it with a newline"
+
+test "wherever a book is cut, it's refused or can be added to without loss" {
+  whole = "# 2027\n2027-W10 4 from 5 3 tap+drain\n\n \t\n rejected 1 from 9 4 drain\n  # 2028\n"
+  added = "2028-W01 4 from 8 5 3 sealed\n"
+  text = whole[..each(0..=whole.size)]
+  parts = text.split('\n').list()
+  if not parts[parts.size - 1].is_blank() {
+    expect parse(text, 2028) fails Refusal { line_number, reason }
+      and line_number == parts.size
+      and reason == unended
+    return
+  }
+
+  riddles = parse(text, 2028).riddles
+  expect riddles == parse(whole, 2028).riddles[..text.count("from")]
+  expect parse(text + added, 2028).riddles == riddles + parse(added, 2028).riddles
+}
+
+test "an earlier line's fault is named before a missing ending" {
+  expect parse("rejected 4 from 5 5 tap\n# The end", 2027) fails Refusal {
+    line_number: 1,
+    reason: "two jugs are the same size",
+  }
+}

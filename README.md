@@ -55,7 +55,7 @@ Each has a week or `rejected`, the target, `from`, the jugs, and `tap+drain`, `t
 
 **To put in a riddle of your own,** write its line in place of that week's. It may have two to four jugs of different sizes, from 2 to 24 liters, and any target from 1 to the largest size that no jug holds at the start. It may be easy, long or impossible.
 
-A book is refused, with the line's number and the reason, if a line breaks that form or those limits, names a week that its year lacks, or gives an earlier line's week a different riddle. So is one that keeps the same jugs or answer, scaled or not, for two weeks of the year being made.
+A book is refused, with the line's number and the reason, if a line breaks that form or those limits, names a week that its year lacks, or gives an earlier line's week a different riddle. So is one that keeps the same jugs or answer, scaled or not, for two weeks of the year being made. And so is one whose last line isn't blank and has no line ending, since it may have been cut off, and `>>` would add to that line.
 
 **A book should last about ten years.** Then some week has "no new riddle", and it's time to take out the oldest years or start a new book. Every line is solved on each run. A full book takes a few seconds, but a line of your own with four large jugs and a tap adds up to a fifth of a second.
 

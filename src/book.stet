@@ -35,8 +35,17 @@ pub fn parse(text: Str, year: Year) -> Book {
   // Its last line is whole, so no line that's added to the file can become part of it.
   claim if succeeds and text.lines().last() is some(row) { row.is_blank() or text.ends_with("\n") }
 
+  rows = text.lines()
   var book = Book(year)
-  for at, row in text.lines() {
+  for at, row in rows {
+    is_ended = at < rows.size - 1 or text.ends_with("\n")
+    if not is_ended and not row.is_blank() {
+      fail Refusal {
+        line_number: at + 1,
+        reason: "it may be cut off; if it's whole, end it with a newline",
+      }
+    }
+
     if is_ignored(row) { continue }
     book.add(line.parse(row)) catch e {
       reason: Text = match e {

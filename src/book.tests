@@ -1,6 +1,6 @@
 import ./samples
 
-fn book_of(rows: [Str], year: Year = 2027) -> Book { parse(rows.join("\n"), year) }
+fn book_of(rows: [Str], year: Year = 2027) -> Book { parse(rows.join("\n") + "\n", year) }
 
 test "a book keeps its year's weeks, and remembers every line" {
   book = book_of([

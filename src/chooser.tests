@@ -176,7 +176,7 @@ test "a week skips the riddle of a line, whatever its week" {
   week = each("rejected", "2026-W01", "2027-W30")
   row = line.Line { week: none, setup: usual.setup, target: usual.target }.text()
   rng = random.new(1)
-  chosen = choose(book.parse(row.replace("rejected", week), 2027), 1, edit rng)[0]
+  chosen = choose(book.parse(row.replace("rejected", week) + "\n", 2027), 1, edit rng)[0]
   expect chosen.setup.conditions == usual.setup.conditions
   expect chosen.setup != usual.setup and not is_repeat(usual, chosen)
 }

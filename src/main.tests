@@ -732,7 +732,7 @@ test "a run fails in the same way with --easy-first" with scenarios {
     expect refusal_of("2027 --easy-first --week 53", "", 2).contains("2027 has only 52 weeks")
     expect refusal_of("2027 --easy-first --list --answers", "", 2)
       == refusal_of("2027 --list --answers", "", 2)
-    expect refusal_of("2027 --easy-first", "nonsense", 2) == refusal_of("2027", "nonsense", 2)
+    expect refusal_of("2027 --easy-first", "nonsense\n", 2) == refusal_of("2027", "nonsense\n", 2)
     expect refusal_of("2028 --easy-first --week 1", worn_out_book(), 1)
       == "jugs: no new riddle is left for week 10 (2028-W10)\n"
   })

@@ -14,7 +14,7 @@ fn five() -> Riddle { samples.posed([21, 11, 9], :drain_only, 20) }
 fn impossible() -> Riddle { samples.posed([10, 6, 4], :drain_only, 1) }
 
 fn book_with(week: WeekName?, kept: Riddle) -> Book {
-  book.parse(Line { week, setup: kept.setup, target: kept.target }.text(), 2027)
+  book.parse(Line { week, setup: kept.setup, target: kept.target }.text() + "\n", 2027)
 }
 
 test "the fewest moves come first, and riddles that tie stay in order" {

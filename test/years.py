@@ -29,7 +29,7 @@ def check_list_remakes_its_year():
     lines = [scrambled(line) for line in output_of(2026, "--seed=1", "--list").splitlines()]
     random.Random(1).shuffle(lines)
     with open("list.txt", "w") as book:
-        book.write("\n".join(lines))
+        book.write("\n".join(lines) + "\n")
     assert (output_of(2026, "--seed=1", "--answers", "--out=first")
             == output_of(2026, "--seed=2", "--answers", "--out=second", "--book=list.txt"))
     names = os.listdir("first")

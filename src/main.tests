@@ -782,3 +782,16 @@ test "a book whose last line has no ending is refused" with scenarios {
       == "jugs: line 1 of the book: it may be cut off; if it's whole, end it with a newline\n"
   })
 }
+
+test "a book's lines may end in CR alone, or in a mix" with scenarios {
+  with_tool(() => {
+    write_file("book.txt", "# Our book\r2027-W10 4 from 3 8 5 sealed\r")
+    run = run_command("2027 --book book.txt --week 10 --list")
+    expect run.exit_code == 0 and run.stdout == "2027-W10 4 from 8 5 3 sealed\n"
+
+    mixed =
+      "# Our book\r\r\n2027-W10 4 from 8 5 3 sealed\n# Next\r2027-W10 6 from 9 4 tap+drain\r\n"
+    expect refusal_of("2027 --list", mixed, 2)
+      == "jugs: line 5 of the book: 2027-W10 already has a different riddle\n"
+  })
+}

@@ -86,3 +86,28 @@ test "an earlier line's fault is named before a missing ending" {
     reason: "two jugs are the same size",
   }
 }
+
+table Row | text: Str {
+  blank   | " "
+  comment | "# A comment"
+  given   | "rejected 4 from 5 3 tap"
+}
+
+table Ending | text: Str {
+  lf         | "\n"
+  cr_lf      | "\r\n"
+  cr         | "\r"
+}
+
+test "every line counts once, however each one ends" (rows: List<(Row, Ending)>) {
+  text = rows.map(((row, ending)) => "{row.text}{ending.text}").join("")
+  expect parse(text, 2027).riddles.size == rows.count(((row, _)) => row is :given)
+  last = each("nonsense\n", "nonsense\r", "# Cut off")
+  expect parse(text + last, 2027) fails Refusal { line_number, .. } and line_number == rows.size + 1
+}
+
+test "an empty line counts too, unless it would part a CR from its LF" {
+  (endings, count) = each(("\r\r", 2), ("\n\r", 2), ("\r\n", 1), ("\r\r\n\n", 3), ("\r\n\r\n", 2))
+  expect parse("{endings}nonsense\n", 2027) fails Refusal { line_number, .. }
+    and line_number == count + 1
+}

@@ -41,7 +41,8 @@
 - Jugs whose best riddle has an earlier week's answer are skipped too. Where targets tie for best, one is drawn, and that one decides. Skipped jugs don't count among the six.
 - The year is from 1 to 9999. `--out` makes its folder if it's missing, and replaces pictures of the same name.
 - A kept riddle's answer may have any length, and needn't beat the routine. It may repeat another year's riddle or a rejected one. One move is written "1 move", and with two jugs "the other is empty".
-- A book's week is written just as in the pictures' names, with four digits and two. Words are in lower case, and numbers are plain digits. Extra spaces and tabs, even before a `#`, CR LF and a byte-order mark are fine. A comment can't follow a riddle on its line.
+- A book's week is written just as in the pictures' names, with four digits and two. Words are in lower case, and numbers are plain digits. Extra spaces and tabs, even before a `#`, and a byte-order mark are fine. A comment can't follow a riddle on its line.
+- A book's line ends in LF, CR LF or CR alone, in any mix. Each is one ending, in a refusal's line number too.
 - A book's last line needs its line ending, even if it's a comment, unless it's blank. Without one, that's the reason given for the line, whatever else is wrong with it. An empty book is fine.
 - A refusal names the first line that's at fault, counting blank lines and comments. Two lines that give one week different riddles are refused in any year, and not only the one being made.
 - `--easy-first` makes the year as usual, and then the solvable riddles of chosen weeks trade weeks with those that have the same conditions. The fewest moves come first, and ties keep their order. Impossible riddles stay where they are. A run that fails does so just as without the option, and names the same week.

@@ -37,7 +37,7 @@ It goes with all the other options. A riddle takes the heading, the date and the
     2027-W10 4 from 3 8 5 sealed
     rejected 17 from 24 14 11 drain
 
-Each has a week or `rejected`, the target, `from`, the jugs, and `tap+drain`, `tap`, `drain` or `sealed`. Lines and jugs may come in any order. A line for a week of the year being made keeps that riddle there. The other weeks are chosen, and repeat neither the jugs nor the answer of any line, scaled or not.
+Each has a week or `rejected`, the target, `from`, the jugs, and `tap+drain`, `tap`, `drain` or `sealed`. Lines and jugs may come in any order, and a line may end in LF, CR LF or CR. A line for a week of the year being made keeps that riddle there. The other weeks are chosen, and repeat neither the jugs nor the answer of any line, scaled or not.
 
 **To start a book,** save a year's list. With it, any seed makes that same year.
 

@@ -29,16 +29,19 @@ pub fn parse(text: Str, year: Year) -> Book {
 
   // No line is overlooked, or overruled by a later one.
   claim if succeeds {
-    every row in text.lines() { is_ignored(row) or holds(result, line.parse(row)) }
+    every row in with_lf_endings(text).lines() { is_ignored(row) or holds(result, line.parse(row)) }
   }
 
   // Its last line is whole, so no line that's added to the file can become part of it.
-  claim if succeeds and text.lines().last() is some(row) { row.is_blank() or text.ends_with("\n") }
+  claim if succeeds and with_lf_endings(text).lines().last() is some(row) {
+    row.is_blank() or with_lf_endings(text).ends_with("\n")
+  }
 
-  rows = text.lines()
+  plain = with_lf_endings(text)
+  rows = plain.lines()
   var book = Book(year)
   for at, row in rows {
-    is_ended = at < rows.size - 1 or text.ends_with("\n")
+    is_ended = at < rows.size - 1 or plain.ends_with("\n")
     if not is_ended and not row.is_blank() {
       fail Refusal {
         line_number: at + 1,
@@ -58,6 +61,14 @@ pub fn parse(text: Str, year: Year) -> Book {
   }
 
   book
+}
+
+// A line may end in LF, CR LF or CR alone.
+fn with_lf_endings(text: Str) -> Text {
+  // No CR is left to hide a riddle in a comment.
+  claim not result.bytes.has('\r')
+
+  text.replace("\r\n", "\n").replace("\r", "\n")
 }
 
 fn is_ignored(row: Str) -> Bool { row.is_blank() or row.trim_start().starts_with("#") }

@@ -795,3 +795,31 @@ test "a book's lines may end in CR alone, or in a mix" with scenarios {
       == "jugs: line 5 of the book: 2027-W10 already has a different riddle\n"
   })
 }
+
+test "a failed save says what to do, and leaves no riddle beside an old key" with scenarios {
+  with_tool(() => {
+    expect run_command("2027 --week 1 --out out").exit_code == 0
+    (card, key) = (read_file("out/2027-W01-riddle.svg"), read_file("out/2027-W01-key.svg"))
+
+    // A riddle fits in this, but not a key.
+    scenarios.main_host().edit_disk(disk => { disk.max_file_size = 8192 })
+    run = run_command("2027 --seed 5 --out out")
+    expect read_file("out/2027-W01-key.svg") is none
+      or (read_file("out/2027-W01-key.svg") == key and read_file("out/2027-W01-riddle.svg") == card)
+    expect run.exit_code == 1 and run.stdout == ""
+    expect run.stderr
+      == `jugs: "out/2027-W01-key.svg": it's too large; the pictures are incomplete, so run it again`
+        + "\n"
+  })
+}
+
+test "a folder in a picture's place is named, and left alone" with scenarios {
+  with_tool(() => {
+    name = each("2027-W03-riddle.svg", "2027-W03-key.svg")
+    write_file("out/{name}/note.txt", "A folder stands where the key should go.\n")
+    run = run_command("2027 --week 3 --out out")
+    expect run.exit_code == 1 and run.stdout == "" and run.stderr.contains(name)
+    expect run.stderr.contains("the pictures are incomplete")
+    expect read_file("out/{name}/note.txt") is not none
+  })
+}

@@ -1,4 +1,5 @@
 // These tests run the real main on a simulated machine.
+import sim
 import server/scenarios { read_file, run_command, write_file }
 import ./line
 import ./rejected
@@ -822,4 +823,70 @@ test "a folder in a picture's place is named, and left alone" with scenarios {
     expect run.stderr.contains("the pictures are incomplete")
     expect read_file("out/{name}/note.txt") is not none
   })
+}
+
+// Writes a book, and returns a command that saves its first week. The book keeps every week, so
+// that a run is quick enough to be tried with each fault.
+fn saving_command(target: Int) -> Text {
+  var rows: List<Text> = ["2027-W01 {target} from 3 2 tap+drain\n"]
+  for large in 4..=24 {
+    for small in 2..large - 1 {
+      if rows.size < 52 and large.gcd(small) == 1 {
+        rows.push("2027-W{(rows.size + 1).zero_pad(2)} 1 from {large} {small} sealed\n")
+      }
+    }
+  }
+
+  write_file("book{target}.txt", rows.join(""))
+  "2027 --book book{target}.txt --week 1 --list --out out"
+}
+
+fn saved_pair() -> (Text?, Text?) {
+  (read_file("out/2027-W01-riddle.svg"), read_file("out/2027-W01-key.svg"))
+}
+
+fn pair_from(command: Str) -> (Text?, Text?) {
+  expect run_command(command).exit_code == 0
+  saved_pair()
+}
+
+test "wherever a save fails or is killed, a week's pictures belong together" with scenarios {
+  set_time_limit(120s)
+  with_tool(() => {
+    command = saving_command(2)
+    new_pair = pair_from(command)
+    old_pair = pair_from(saving_command(3))
+    write_file("out/note.txt", "Mine")
+    book = read_file("book2.txt")
+
+    run = simulate(except: [:power_loss], () => run_command(command))
+    pair = saved_pair()
+    expect pair == old_pair or pair == new_pair or pair.0 is none or pair.1 is none
+    expect run.exit_code != 0 or pair == new_pair
+    if run.exit_code == 1 and not run.stderr.contains("the output is incomplete") {
+      expect run.stdout == "" and run.stderr.starts_with(`jugs: "out`)
+      expect run.stderr.ends_with("the pictures are incomplete, so run it again\n")
+    }
+
+    expect read_file("out/note.txt") == "Mine" and read_file("book2.txt") == book
+    expect pair_from(command) == new_pair
+  })
+}
+
+// Pictures aren't synced, so a power cut may leave one damaged. That misleads nobody.
+test "a power cut leaves no old picture beside a new one" with scenarios {
+  set_time_limit(120s)
+  with_tool(() => {
+    command = saving_command(2)
+    write_file("out/2027-W01-riddle.svg", "old")
+    write_file("out/2027-W01-key.svg", "old")
+    _ = simulate(only: [:crash, :power_loss], () => run_command(command))
+    (card, key) = saved_pair()
+    expect card is none or key is none or (card == "old") == (key == "old")
+  })
+}
+
+test "two runs that save to one folder at once don't mix their pictures" with scenarios {
+  set_time_limit(120s)
+  with_tool(() => scenarios.check_concurrent(saving_command(2), saving_command(3)))
 }

@@ -19,6 +19,7 @@
 13. `--easy-first` only rearranges. The year has the same riddles as without it, each once, and each with the same answer.
 14. With `--easy-first`, every week has the same conditions as without it, and the same weeks are impossible.
 15. Every riddle line of a book that's named counts, or else the run is refused.
+16. No save, finished or failed, puts a week's riddle beside another riddle's key. Other files in the folder are left alone.
 
 ## Other rules
 - A riddle is solved when any one jug holds exactly the target. A fill, a pour and an emptying each count as one move.
@@ -39,7 +40,9 @@
 - Jugs that are in proportion with an earlier week's are skipped, even with another target or other conditions.
 - Two solvable riddles have the same answer if they have the same target and number of moves, and their printed answers leave the same amounts of water after each move, or if one's target and amounts are the other's scaled by one fraction. Which jugs hold the amounts, their sizes, the conditions and the empty jugs don't matter. Impossible riddles aren't compared.
 - Jugs whose best riddle has an earlier week's answer are skipped too. Where targets tie for best, one is drawn, and that one decides. Skipped jugs don't count among the six.
-- The year is from 1 to 9999. `--out` makes its folder if it's missing, and replaces pictures of the same name.
+- The year is from 1 to 9999. `--out` makes its folder if it's missing, and replaces pictures of the same name. They keep their permissions, and a folder or a link of that name fails the save.
+- A save goes a week at a time, and stops at the first failure. That week may lose one or both of its pictures, and later weeks keep their old ones. The message names the file at fault, says "the pictures are incomplete", and to run it again.
+- Runs that save to one folder take turns, unless its disk has no locks.
 - A kept riddle's answer may have any length, and needn't beat the routine. It may repeat another year's riddle or a rejected one. One move is written "1 move", and with two jugs "the other is empty".
 - A book's week is written just as in the pictures' names, with four digits and two. Words are in lower case, and numbers are plain digits. Extra spaces and tabs, even before a `#`, and a byte-order mark are fine. A comment can't follow a riddle on its line.
 - A book's line ends in LF, CR LF or CR alone, in any mix. Each is one ending, in a refusal's line number too.

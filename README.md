@@ -18,7 +18,9 @@ The same year and seed always give the same calendar, in about a second. No two 
 - `2027-W07-riddle.svg` poses the riddle.
 - `2027-W07-key.svg` draws the water levels after each move, and compares the answer with the obvious routine. For an impossible riddle, it shows which amounts can be reached.
 
-It exits with 2 for a wrong command line, or a book that it can't read or refuses. It exits with 1 if it finds no new riddle for a week, or can't write its output. A closed pipe, as with `| head`, ends it quietly with 141.
+If a save fails, it says that the pictures are incomplete, and you should run it again. Until then, some weeks may have their old pictures, or lack one or both. But no riddle is left beside another's key.
+
+It exits with 2 for a wrong command line, such as one with an option given twice, or a book that it can't read or refuses. It exits with 1 if it finds no new riddle for a week, or can't write its output. A closed pipe, as with `| head`, ends it quietly with 141.
 
 ## Starting the year gently
 `--easy-first` makes the year as usual, and then lets solvable riddles with the same conditions trade weeks, so that those with the fewest moves come first. Riddles that tie stay in order. Every week has the conditions that it had, and impossible riddles stay where they are.

@@ -864,7 +864,10 @@ test "wherever a save fails or is killed, a week's pictures belong together" wit
     expect pair == old_pair or pair == new_pair or pair.0 is none or pair.1 is none
     expect run.exit_code != 0 or pair == new_pair
     if run.exit_code == 1 and not run.stderr.contains("the output is incomplete") {
-      expect run.stdout == "" and run.stderr.starts_with(`jugs: "out`)
+      // Before anything is saved, the book is looked at too, to see that it isn't a picture.
+      expect run.stderr.starts_with(`jugs: "out`)
+        or (run.stderr.starts_with(`jugs: "book2.txt"`) and pair == old_pair)
+      expect run.stdout == ""
       expect run.stderr.ends_with("the pictures are incomplete, so run it again\n")
     }
 
@@ -889,4 +892,15 @@ test "a power cut leaves no old picture beside a new one" with scenarios {
 test "two runs that save to one folder at once don't mix their pictures" with scenarios {
   set_time_limit(120s)
   with_tool(() => scenarios.check_concurrent(saving_command(2), saving_command(3)))
+}
+
+test "pictures are saved on a disk that can't lock or sync a folder" with scenarios {
+  with_tool(() => {
+    scenarios.main_host().edit_disk(disk => {
+      disk.has_flock = false
+      disk.can_sync_folders = false
+    })
+
+    expect pair_from(saving_command(2)) != pair_from(saving_command(3))
+  })
 }

@@ -26,3 +26,24 @@ for picture in riddle key; do
   test "$code" = 1
   grep -q "2027-W03-$picture.svg" err
 done
+
+# Nor is an empty folder or a link cleared away to make room, and the week's other picture stays.
+for picture in riddle key; do
+  for obstacle in mkdir "ln -s other"; do
+    rm -rf blocked
+    "$PROGRAM" 2027 --week 3 --out blocked > out
+    rm "blocked/2027-W03-$picture.svg"
+    $obstacle "blocked/2027-W03-$picture.svg"
+    ls -Ai blocked > before
+    code=0
+    "$PROGRAM" 2027 --seed 5 --week 3 --out blocked > out 2> err || code=$?
+    test "$code" = 1
+    ls -Ai blocked | cmp before -
+  done
+done
+
+# A picture that's replaced keeps its permissions.
+"$PROGRAM" 2027 --week 3 --out private > out
+chmod 600 private/*
+"$PROGRAM" 2027 --seed 5 --week 3 --out private > out
+test "$(ls -l private | grep -c '^-rw-------')" = 2

@@ -35,8 +35,13 @@ test "a row of one block says 1 move" {
   expect picture.count(">1 move<") == 2
 }
 
-test "there are no rows of blocks if no routine gets there" {
+test "two jugs have their rows of blocks without a tap" {
   picture = draw(samples.week_of(samples.posed([9, 4], :drain_only, 1)))
+  expect picture.count("stroke-dasharray") == 2 and picture.count(">3 moves<") == 2
+}
+
+test "there are no rows of blocks if no routine gets there" {
+  picture = draw(samples.week_of(samples.posed([9, 4, 3], :tap_only, 7)))
   expect picture.contains(">The obvious routine never gets there.<")
   expect not picture.contains("stroke-dasharray") and not picture.contains(">This answer<")
 }

@@ -352,7 +352,50 @@ test "a kept riddle needn't beat the routine" with scenarios {
   })
 }
 
-test "a kept riddle may have two jugs, and no routine" with scenarios {
+test "with two jugs and only a tap, the routine just pours and refills" with scenarios {
+  with_tool(() => {
+    write_file("book.txt", "2027-W01 2 from 5 3 tap\n")
+    expect week_in("2027 --book book.txt --week 1 --answers") == """
+      Week 1 of 2027, from Monday, January 4
+      You have unmarked jugs that hold 5 and 3 liters. They start empty. You may
+      fill them at a tap, but you mustn't waste a drop. Get exactly 2 liters into
+      one jug in as few moves as you can, or show that it can't be done.
+
+      It takes 2 moves, and no fewer will do. The obvious routine takes 2 moves at
+      best: keep pouring the 5-liter jug into the 3-liter jug, and refill the
+      first at the tap whenever it's empty.
+
+                                 5 L  3 L
+          Start                    0    0
+      1.  Fill the 5               5    0
+      2.  Pour the 5 into the 3    2    3
+
+      """
+  })
+}
+
+test "with two jugs and no tap or drain, the routine is one pour" with scenarios {
+  with_tool(() => {
+    write_file("book.txt", "2027-W02 2 from 3 5 sealed\n \t")
+    expect week_in("2027 --book book.txt --week 2 --answers") == """
+      Week 2 of 2027, from Monday, January 11
+      You have unmarked jugs that hold 5 and 3 liters. The 5-liter jug is full,
+      and the other is empty. There's no tap, and you mustn't waste a drop. Get
+      exactly 2 liters into one jug in as few moves as you can, or show that it
+      can't be done.
+
+      It takes 1 move, and no fewer will do. The obvious routine takes 1 move at
+      best: pour the 5-liter jug into the 3-liter jug.
+
+                                 5 L  3 L
+          Start                    5    0
+      1.  Pour the 5 into the 3    2    3
+
+      """
+  })
+}
+
+test "with two jugs and only a drain, the routine just pours and empties" with scenarios {
   with_tool(() => {
     write_file("book.txt", "2026-W53 1 from 4 9 drain\n")
     expect week_in("2026 --book book.txt --seed 3 --week 53 --answers") == """
@@ -362,8 +405,9 @@ test "a kept riddle may have two jugs, and no routine" with scenarios {
       drain. Get exactly 1 liter into one jug in as few moves as you can, or show
       that it can't be done.
 
-      It takes 3 moves, and no fewer will do. The obvious routine never gets
-      there.
+      It takes 3 moves, and no fewer will do. The obvious routine takes 3 moves at
+      best: keep pouring the 9-liter jug into the 4-liter jug, and pour the second
+      down the drain whenever it's full.
 
                                  9 L  4 L
           Start                    9    0

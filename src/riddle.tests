@@ -45,7 +45,8 @@ test "a riddle that's posed may be short, long, beyond the routine or impossible
   (sizes, conditions, target, fewest, obvious) = each<(List<Int>, Conditions, Int, Int?, Int?)>(
     ([5, 2], :tap_and_drain, 5, 1, 1),
     ([24, 23], :tap_and_drain, 12, 44, 44),
-    ([9, 4], :drain_only, 1, 3, none),
+    ([9, 4], :drain_only, 1, 3, 3),
+    ([9, 4, 3], :tap_only, 7, 4, none),
     ([9, 4], :sealed, 1, none, none),
   )
   match pose(Setup { sizes, conditions }, target).answer {

@@ -62,6 +62,6 @@ test "one move and one other jug are in the singular" {
 }
 
 test "an answer says so if no routine gets there" {
-  expect explanation(samples.posed([9, 4], :drain_only, 1))
+  expect explanation(samples.posed([9, 4, 3], :tap_only, 7))
     == "The obvious routine never gets there."
 }

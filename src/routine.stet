@@ -193,11 +193,12 @@ pub spec fn works(setup: Setup, attempt: Attempt, amount: Int) -> Bool {
 }
 
 // Any two jugs make a routine, with any allowed way to refill one and to clear the other that
-// doesn't just pour between the two. The refill may come first or last.
+// doesn't just pour between the two. The refill may come first or last. If there's no other jug, it
+// counts on the tap and the drain, and `works` only until it needs one that isn't there.
 pub spec fn is_routine(setup: Setup, routine: Routine) -> Bool {
   is_allowed(setup, :pour(routine.scoop, routine.receiver))
-    and is_allowed(setup, refill(routine))
-    and is_allowed(setup, clearing(routine))
+    and (is_allowed(setup, refill(routine)) or (setup.sizes.size == 2 and routine.source is none))
+    and (is_allowed(setup, clearing(routine)) or (setup.sizes.size == 2 and routine.sink is none))
     and routine.source != routine.receiver
     and routine.sink != routine.scoop
 }
@@ -205,7 +206,6 @@ pub spec fn is_routine(setup: Setup, routine: Routine) -> Bool {
 // The first `count` moves of a routine.
 pub spec fn moves_of(setup: Setup, routine: Routine, count: Int) -> [Move] {
   claim result.size == max(count, 0)
-  claim if is_routine(setup, routine) { all_allowed(setup, result) }
 
   if count <= 0 { return [] }
   before = moves_of(setup, routine, count - 1)

@@ -45,6 +45,20 @@ test "with two jugs, a tap and a drain, nothing beats the routine" (a: SmallSize
   }
 }
 
+test "with any two jugs of a book, the routine measures all that can be, and nothing beats it" {
+  conditions = each(Conditions.all)
+  for large in 3..=24 {
+    for small in 2..large {
+      setup = Setup { sizes: [large, small], conditions }
+      quickest = quickest_by_amount(setup)
+      survey = Survey.of(setup)
+      for amount in 0..=large {
+        expect quickest.get(amount)?.move_count == survey.shortest(amount)?.size
+      }
+    }
+  }
+}
+
 test "a routine keeps to the conditions" (sizes: [SmallSize; 3], conditions: Conditions) {
   setup = Setup { sizes: [sizes[0], sizes[1], sizes[2]], conditions }
   for routine in all_routines(setup) {

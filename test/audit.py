@@ -75,14 +75,20 @@ class Riddle:
             seen.add(levels)
             must_wait = refills_first and levels[scoop] == 0
             if levels[receiver] == self.sizes[receiver] and not must_wait:
-                levels = self.pour(levels, receiver, sink)
+                move = receiver, sink
             elif levels[scoop] == 0:
-                levels = self.pour(levels, source, scoop)
+                move = source, scoop
             else:
-                levels = self.pour(levels, scoop, receiver)
+                move = scoop, receiver
+            if move not in self.moves:
+                return math.inf
+            levels = self.pour(levels, *move)
         return len(seen)
 
     def best_routine_length(self, refills_first):
+        if len(self.sizes) == 2:
+            return min(self.routine_length(scoop, 1 - scoop, OUTSIDE, OUTSIDE, refills_first)
+                       for scoop in (0, 1))
         return min((self.routine_length(scoop, receiver, source, sink, refills_first)
                     for scoop, receiver in itertools.permutations(range(len(self.sizes)), 2)
                     for source, filled in self.moves if filled == scoop and source != receiver
@@ -134,6 +140,19 @@ def in_moves(count):
     return "1 move" if count == 1 else f"{count} moves"
 
 
+def check_short_account(riddle, account, routine_length):
+    """Two jugs lack a tap or a drain. The account gives no order, so it has to be right in both."""
+    scoop, receiver = numbers(account)
+    jugs = f"the {scoop}-liter jug into the {receiver}-liter jug"
+    assert account == (
+        f"keep pouring {jugs}, and refill the first at the tap whenever it's empty." if riddle.has_tap
+        else f"keep pouring {jugs}, and pour the second down the drain whenever it's full."
+        if riddle.may_waste else f"pour {jugs}.")
+    for refills_first in (True, False):
+        assert routine_length == riddle.routine_length(
+            *map(riddle.sizes.index, (scoop, receiver)), OUTSIDE, OUTSIDE, refills_first)
+
+
 def check_solution(riddle, answer, table, key, is_kept):
     fewest, _ = riddle.explore()
     stated = numbers(answer)[0]
@@ -165,12 +184,16 @@ def check_solution(riddle, answer, table, key, is_kept):
 
     routine_length = numbers(answer)[1]
     assert f"The obvious routine takes {in_moves(routine_length)} at best" in answer
-    parts = re.search(r"pouring (.*?) into (.*?), refill (.*?) whenever .* second (.*)", answer)
     assert routine_length == min(first, last), "the stated count isn't the best routine's"
     assert is_kept or routine_length >= 2 * stated
-    assert routine_length == riddle.routine_length(*map(riddle.jug, parts.groups()), first < last)
-    turn = "first" if first < last else "last"
-    assert answer.endswith(f"If both are due at once, the refill comes {turn}.")
+    account = answer.split(" at best: ")[1]
+    if len(riddle.sizes) == 2 and not (riddle.has_tap and riddle.may_waste):
+        check_short_account(riddle, account, routine_length)
+    else:
+        parts = re.search(r"pouring (.*?) into (.*?), refill (.*?) whenever .* second (.*)", account)
+        assert routine_length == riddle.routine_length(*map(riddle.jug, parts.groups()), first < last)
+        turn = "first" if first < last else "last"
+        assert account.endswith(f"If both are due at once, the refill comes {turn}.")
     assert key.bars() == [("This answer", stated, in_moves(stated)),
                           ("Obvious routine", routine_length, in_moves(routine_length))]
 

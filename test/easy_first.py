@@ -55,6 +55,7 @@ check(9999, 2**63 - 1)
 check(2026, 5, {
     1: "12 from 24 23 tap+drain",  # 44 moves
     13: "1 from 24 2 sealed",  # impossible
-    18: "1 from 9 4 drain",  # no routine
+    18: "1 from 9 4 drain",  # two jugs
+    19: "7 from 9 4 3 tap",  # no routine
     53: "1 from 3 2 sealed",  # one move
 })

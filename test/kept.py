@@ -6,7 +6,9 @@ audit.check_calendar(2026, 0, {
     1: "1 from 3 2 sealed",  # the smallest jugs, and one move
     2: "12 from 24 23 tap+drain",  # 44 moves
     3: "23 from 24 21 2 tap",  # a routine of 45 moves
-    6: "1 from 9 4 drain",  # no routine
+    4: "1 from 7 4 tap",  # a routine with no drain, from the small jug
+    5: "7 from 9 4 3 tap",  # no routine
+    6: "1 from 9 4 drain",  # a routine with no tap
     7: "18 from 24 13 12 drain",
     13: "1 from 24 2 sealed",  # impossible, at the edge of its quarter
     17: "11 from 24 23 3 2 tap+drain",

@@ -12,7 +12,7 @@
 6. Every week of the year gets a riddle, whatever the seed, unless a book leaves no new one. A chosen riddle is either impossible, or takes the obvious routine much longer than the answer.
 7. The key draws the same pours and levels as the answer.
 8. No two weeks of a calendar have the same answer, scaled or not.
-9. No obvious routine, in either order, beats the count that an answer states, and the routine that it names takes just that many moves.
+9. No obvious routine, in either order, beats the count that an answer states, and the routine that it names takes just that many moves. "Never gets there" is said only when no routine does.
 10. No chosen week repeats the jugs or the answer of any other week or any line of the book, scaled or not.
 11. A kept week gets exactly its riddle, even with `--easy-first`. So a year's list, given as the book, makes the same text and pictures with any seed.
 12. The book is never changed. A run that's refused, or finds no new riddle, prints nothing on standard output and saves nothing.
@@ -29,7 +29,8 @@
 - The obvious routine is the quickest loop of two jugs: keep pouring the first into the second, refill the first when it's empty, and clear the second when it's full. Every choice of jugs is tried.
 - When the first jug is empty just as the second is full, a routine either always refills first or always refills last. The quickest routine of either order gives the stated count, the rating and the "twice as many" test. One that refills first is named only if it's quicker than all that refill last, and the answer and the key say which it is.
 - Where the routine has no tap or no drain, or does better without, a spare jug stands in for it.
-- A solvable riddle that no routine solves, in either order, isn't chosen. If it's kept, the routine's account is just "The obvious routine never gets there.", and its key has no rows of blocks. Two jugs have no spare, so they have a routine only with both a tap and a drain.
+- A solvable riddle that no routine solves, in either order, isn't chosen. If it's kept, the routine's account is just "The obvious routine never gets there.", and its key has no rows of blocks.
+- Two jugs have no spare, so their routine goes on until it needs a tap or a drain that isn't there, and counts if it has measured the target by then. Its account leaves out the missing steps and "If both are due…". With neither a tap nor a drain, it's just "pour the 5-liter jug into the 3-liter jug."
 - The number of moves is stated only in the answer and the key.
 - Weeks are ISO 8601 weeks, so some years need 53 riddles.
 - Each chosen week takes the best riddle from six sets of jugs, or from as many as are left: the one that saves the most moves or, if it's impossible, the one whose jugs can measure the largest share, in whole percent, of the amounts from 1 liter to the largest jug's size.

@@ -67,7 +67,7 @@ A book is refused, with the line's number and the reason, if a line breaks that 
 - Each answer keeps its riddle's conditions and leaves the target in a jug. No shorter sequence of moves does.
 - No sequence of moves, however long, solves an impossible riddle, though its target fits in a jug. Its list of the amounts that can be measured is exact, as is the fewest moves for each.
 - The obvious routine that an answer names keeps the conditions, and measures the target in just the stated moves. No routine is quicker, with any choice of jugs, whether it always refills first or always last. In a tie, one that refills last is named.
-- If no routine is named, none gets there. But a routine needs a way to refill one jug and to clear another. So with just two jugs, there's none unless there's both a tap and a drain, however easy the riddle is.
+- If no routine is named, none gets there. With just two jugs, a routine goes on until it needs a tap or a drain that isn't there.
 
 **Repeats,** scaled or not:
 - No two weeks of a calendar have the same jugs or the same answer.

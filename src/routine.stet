@@ -1,6 +1,7 @@
 // The obvious routine, which a good riddle's answer beats by a long way: keep pouring one jug into
 // another, refill the first when it's empty, and clear the second when it's full. If both are due,
-// a routine either always refills first or always refills last.
+// a routine either always refills first or always refills last. With just two jugs, it goes on
+// until it needs a tap or a drain that isn't there.
 import ./jugs { Levels, Move, Setup, all_allowed, fits, is_allowed, measures, moved, played }
 
 pub data Routine {
@@ -48,12 +49,14 @@ fn follow(setup: Setup, routine: Routine, edit quickest: Map<Int, Attempt>) {
   var levels = setup.start(), seen = Set<Levels>()
   while not seen.has(levels) {
     invariant levels == levels_after(setup, routine, seen.size)
+    invariant all_allowed(setup, moves_of(setup, routine, seen.size))
     invariant every count in 0..seen.size { is_matched_at(setup, quickest, routine, count) }
     invariant every earlier in seen { is_passed(setup, routine, earlier, seen.size) }
 
     record(Attempt { routine, move_count: seen.size }, levels, edit quickest)
     seen.add(levels)
-    levels = setup.after(levels, routine.next_move(setup, levels))
+    move = routine.next_move(setup, levels) else break
+    levels = setup.after(levels, move)
   }
 
   prove every count: Int {
@@ -81,18 +84,33 @@ fn Attempt.beats(self, other: Attempt) -> Bool {
   @routine.refill_comes is :last and other.routine.refill_comes is :first
 }
 
-fn Routine.next_move(self, setup: Setup, levels: [Int]) -> Move {
-  claim result == move_due(setup, self, levels)
+// Returns none if the routine needs a tap or a drain that isn't there.
+fn Routine.next_move(self, setup: Setup, levels: [Int]) -> Move? {
+  proved require is_routine(setup, self)
+  claim match result {
+    some(move) => move == move_due(setup, self, levels) and is_allowed(setup, move)
+    none => not is_allowed(setup, move_due(setup, self, levels))
+  }
 
   needs_refill = levels[@scoop] == 0
   needs_clearing = levels[@receiver] == setup.sizes[@receiver]
   if needs_clearing and not (needs_refill and @refill_comes is :first) {
+    if not @can_clear(setup) { return none }
     if @sink is some(jug) { :pour(@receiver, jug) } else { :empty(@receiver) }
   } else if needs_refill {
+    if not @can_refill(setup) { return none }
     if @source is some(jug) { :pour(jug, @scoop) } else { :fill(@scoop) }
   } else {
     :pour(@scoop, @receiver)
   }
+}
+
+pub fn Routine.can_refill(self, setup: Setup) -> Bool {
+  @source is not none or setup.conditions.has_tap
+}
+
+pub fn Routine.can_clear(self, setup: Setup) -> Bool {
+  @sink is not none or setup.conditions.may_waste
 }
 
 fn all_routines(setup: Setup) -> List<Routine> {
@@ -145,16 +163,17 @@ fn routines_with(setup: Setup, scoop: Int, receiver: Int) -> List<Routine> {
 }
 
 // Returns the jugs that a routine has to spare, after a none if it may use the tap or the drain.
+// With just two jugs, it has nothing else to count on.
 fn helpers(setup: Setup, scoop: Int, receiver: Int, has_plumbing: Bool) -> List<Int?> {
   claim every choice: Int? {
     result.has(choice) == match choice {
       some(jug) => 0 <= jug < setup.sizes.size and jug != scoop and jug != receiver
-      none => has_plumbing
+      none => has_plumbing or setup.sizes.size == 2
     }
   }
 
   var choices = List<Int?>()
-  if has_plumbing { choices.push(none) }
+  if has_plumbing or setup.sizes.size == 2 { choices.push(none) }
   for jug in 0..setup.sizes.size {
     if jug != scoop and jug != receiver { choices.push(jug) }
   }

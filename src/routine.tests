@@ -64,7 +64,7 @@ test "a routine keeps to the conditions" (sizes: [SmallSize; 3], conditions: Con
   for routine in all_routines(setup) {
     var levels = setup.start()
     for _ in 0..20 {
-      move = routine.next_move(setup, levels)
+      move = routine.next_move(setup, levels) else panic("three jugs always have a spare")
       expect setup.moves().has(move)
       levels = setup.after(levels, move)
     }

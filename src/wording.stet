@@ -1,7 +1,7 @@
 // Puts a riddle and its answer into words, for both the printed text and the pictures.
 import ./jugs { Move, Setup }
 import ./riddle { Reach, Riddle, Solution }
-import ./routine { Attempt }
+import ./routine { Attempt, Routine }
 
 pub const rules =
   "A move is one pour, which stops only when one jug is empty or the other is full. "
@@ -43,13 +43,23 @@ pub fn explanation(riddle: Riddle) -> Text {
 
 fn routine_note(setup: Setup, quickest: Attempt?) -> Text {
   obvious = quickest else return "The obvious routine never gets there."
-  routine = obvious.routine
+  "The obvious routine takes {moves(obvious.move_count)} at best: {account(setup, obvious.routine)}"
+}
+
+// It leaves out the steps that need a tap or a drain that isn't there.
+fn account(setup: Setup, routine: Routine) -> Text {
   source = if routine.source is some(jug) { "from {jug_name(setup, jug)}" } else { "at the tap" }
   sink = if routine.sink is some(jug) { "into {jug_name(setup, jug)}" } else { "down the drain" }
-  "The obvious routine takes {moves(obvious.move_count)} at best: keep pouring "
-    + "{jug_name(setup, routine.scoop)} into {jug_name(setup, routine.receiver)}, "
-    + "refill the first {source} whenever it's empty, and pour the second {sink} whenever it's full. "
-    + "If both are due at once, the refill comes {routine.refill_comes.name}."
+  pair = "{jug_name(setup, routine.scoop)} into {jug_name(setup, routine.receiver)}"
+  refill = "refill the first {source} whenever it's empty"
+  clear = "pour the second {sink} whenever it's full"
+  match (routine.can_refill(setup), routine.can_clear(setup)) {
+    (true, true) => "keep pouring {pair}, {refill}, and {clear}. "
+      + "If both are due at once, the refill comes {routine.refill_comes.name}."
+    (true, false) => "keep pouring {pair}, and {refill}."
+    (false, true) => "keep pouring {pair}, and {clear}."
+    (false, false) => "pour {pair}."
+  }
 }
 
 fn obstacle(riddle: Riddle, reach: Reach) -> Text {

@@ -225,6 +225,9 @@ pub spec fn is_routine(setup: Setup, routine: Routine) -> Bool {
 // The first `count` moves of a routine.
 pub spec fn moves_of(setup: Setup, routine: Routine, count: Int) -> [Move] {
   claim result.size == max(count, 0)
+  claim if is_routine(setup, routine) and routine.can_refill(setup) and routine.can_clear(setup) {
+    all_allowed(setup, result)
+  }
 
   if count <= 0 { return [] }
   before = moves_of(setup, routine, count - 1)

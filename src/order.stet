@@ -184,6 +184,7 @@ proof fn shuffles(riddles: [Riddle], from: [Int]) {
     occurs_once(positions, at)
   }
 
+  // So `from` is just the positions in another order.
   prove is_permutation(from, positions)
 
   // Rearranging the positions rearranges the riddles that are at them.

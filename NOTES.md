@@ -1,7 +1,7 @@
 # Notes
 
 ## Open questions about the spec
-- Should `--easy-first` move a riddle that the book keeps? Its ticket has all the year's solvable riddles trade weeks, but doesn't mention kept weeks, and moving one would break rule 11. So a kept week stays, and the chosen weeks trade around it. A hard riddle that's kept for January stays in January, and the option changes nothing in a year that's all kept.
+None.
 
 ## Rules that must always hold
 1. Every pour stops only when one jug is empty or the other is full, and all amounts are whole numbers.

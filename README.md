@@ -77,9 +77,10 @@ Only one shortest answer is compared for each riddle, so one week's answer may s
 
 **The book:**
 - Every riddle that's read from a book is within the limits on jugs and targets, and none is dropped or overruled by a later line.
+- A book is accepted only if its last line is blank or has its line ending.
 - A kept week gets exactly the jugs, conditions and target that were read for it.
 
-The reading itself is only tested: that just blank lines and comments are ignored, that a line's words are read rightly, and that a good book is accepted.
+The reading itself is only tested: where each line ends, that just blank lines and comments are ignored, that a line's words are read rightly, and that a good book is accepted.
 
 **Choosing:**
 - A chosen riddle is impossible, or else takes 5 to 11 moves where the obvious routine takes at least twice as many.
@@ -101,6 +102,8 @@ The proofs cover the riddles that are found, and not how they're put into words 
 - That with no book every week of the year gets a riddle, and no seed can leave a week with fewer than six sets of jugs to choose from.
 - That a book lasts about ten years, and that a year's list, given as the book, makes the same text and pictures with another seed. test/years.py tries both.
 - That with `--easy-first` the printed riddles, the answers, the list and the pictures all show the new order. test/easy_first.py compares three years with and without it, one with kept weeks. And that a run fails in the same way with it.
+- That with two jugs the routine solves every solvable riddle, in the fewest moves. All sizes that a book allows are tried.
+- That no save leaves a riddle beside another's key. One week's save is tried with a failing disk, a kill or a power cut at each step, and with two runs at once. Runs take turns only on a disk that has locks. A power cut may still leave a new picture empty or cut short.
 - Which lines are ignored or refused, and that a run that's refused or finds no new riddle prints and saves nothing.
 - The sizes of the chosen jugs, and the mix of conditions and of impossible riddles, with and without kept weeks.
 - That a calendar stays the same between runs and, for the list of 2027 and a few other pinned weeks, between versions.

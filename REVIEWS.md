@@ -1,4 +1,5 @@
 # Reviews
+Each describes the program as it then was. Cases 2, 3, 5 and 8 have since been mended, and so has the failed save in 12. The owner has settled case 4's question: `--easy-first` never moves a kept week.
 
 ## 2027-01-07, at 2324477
 **No bug was found.** The cases under "For the owner to decide" keep the written rules, but could hurt a user.

@@ -1,11 +1,34 @@
-// These tests run the real main on a simulated machine.
+// Runs the real main on a simulated machine. The tests here are of a plain year. Those of any other
+// subject are in that subject's file, and share these helpers.
 import sim
 import server/scenarios { read_file, run_command, write_file }
 import ./line
 import ./rejected
 import ./riddle
 
-fn with_tool(scene: fn()) { scenarios.run(main, autostart: false, scene) }
+pub fn with_tool(scene: fn()) { scenarios.run(main, autostart: false, scene) }
+
+const rules = """
+  A move is one pour, which stops only when one jug is empty or the other is
+  full. Where it's allowed, filling a jug to the brim or emptying it
+  completely is one move too.
+  """
+
+// Runs a command that has to succeed. Returns what it prints after the rules.
+fn week_in(arguments: Str) -> Text {
+  run = run_command(arguments)
+  expect run.exit_code == 0 and run.stderr == ""
+  run.stdout.strip_prefix("{rules}\n\n") else panic("the rules should come first")
+}
+
+// Runs a command that has to fail, and to print, save and change nothing. Returns its message.
+fn refusal_of(arguments: Str, text: Str, exit_code: Int) -> Text {
+  write_file("book.txt", text)
+  run = run_command("{arguments} --book book.txt --out pictures")
+  expect run.exit_code == exit_code and run.stdout == "" and read_file("book.txt") == text
+  expect ["2027", "2028"].all(year => read_file("pictures/{year}-W01-riddle.svg") is none)
+  run.stderr
+}
 
 test "it prints a riddle for every week, and keeps the answers back" with scenarios {
   with_tool(() => {
@@ -25,18 +48,6 @@ test "one week is the same as it is in the whole year" with scenarios {
 
     expect week.starts_with("Week 52 of 2027") and week.contains("It takes")
     expect run_command("2027 --seed 7 --answers").stdout.ends_with(week)
-  })
-}
-
-test "a year or a week that doesn't exist is refused" with scenarios {
-  with_tool(() => {
-    for arguments in ["", "0", "10000", "soon", "2027 --week 0", "2026 --week 54"] {
-      run = run_command(arguments)
-      expect run.exit_code == 2 and run.stdout == ""
-    }
-
-    run = run_command("2027 --week 53")
-    expect run.exit_code == 2 and run.stderr.contains("2027 has only 52 weeks")
   })
 }
 
@@ -69,18 +80,6 @@ test "an old picture is replaced, and other files are left alone" with scenarios
 }
 
 // The owner gave these weeks, word for word.
-
-const rules = """
-  A move is one pour, which stops only when one jug is empty or the other is
-  full. Where it's allowed, filling a jug to the brim or emptying it
-  completely is one move too.
-  """
-
-fn week_in(arguments: Str) -> Text {
-  run = run_command(arguments)
-  expect run.exit_code == 0 and run.stderr == ""
-  run.stdout.strip_prefix("{rules}\n\n") else panic("the rules should come first")
-}
 
 test "an answer says when the refill comes last" with scenarios {
   with_tool(() => {
@@ -313,14 +312,6 @@ test "a list can be of one week, and its pictures are still saved" with scenario
   })
 }
 
-test "a list with answers is a wrong command line" with scenarios {
-  with_tool(() => {
-    run = run_command("2027 --list --answers")
-    expect run.exit_code == 2 and run.stdout == ""
-    expect run.stderr.contains("--list can't go with --answers")
-  })
-}
-
 // The owner gave these books and weeks, word for word.
 
 test "a kept riddle needn't beat the routine" with scenarios {
@@ -448,15 +439,6 @@ test "a kept riddle may take one move, and repeat other lines" with scenarios {
 
       """
   })
-}
-
-// Runs a command that has to fail, and to print, save and change nothing. Returns its message.
-fn refusal_of(arguments: Str, text: Str, exit_code: Int) -> Text {
-  write_file("book.txt", text)
-  run = run_command("{arguments} --book book.txt --out pictures")
-  expect run.exit_code == exit_code and run.stdout == "" and read_file("book.txt") == text
-  expect ["2027", "2028"].all(year => read_file("pictures/{year}-W01-riddle.svg") is none)
-  run.stderr
 }
 
 test "a refusal says why, and names the line" with scenarios {
@@ -780,42 +762,6 @@ test "a run fails in the same way with --easy-first" with scenarios {
     expect refusal_of("2027 --easy-first", "nonsense\n", 2) == refusal_of("2027", "nonsense\n", 2)
     expect refusal_of("2028 --easy-first --week 1", worn_out_book(), 1)
       == "jugs: no new riddle is left for week 10 (2028-W10)\n"
-  })
-}
-
-test "the help shows --easy-first" with scenarios {
-  with_tool(() => {
-    run = run_command("--help")
-    expect run.exit_code == 0 and run.stdout.contains("--easy-first")
-  })
-}
-
-test "a second book is refused, so that it can't replace the first" with scenarios {
-  with_tool(() => {
-    write_file("2027.txt", "2027-W01 22 from 24 18 7 drain\n")
-    write_file("rejected.txt", "rejected 4 from 8 5 3 sealed\n")
-    run = run_command("2028 --book 2027.txt --book rejected.txt --list")
-    expect run.exit_code == 2 and run.stdout == "" and run.stderr.contains("--book")
-  })
-}
-
-test "any option that's given twice is named, however it's spelled" with scenarios {
-  with_tool(() => {
-    write_file("book.txt", "")
-    for (arguments, option) in [
-      ("--seed 0 --seed=0", "--seed"),
-      ("--book book.txt --list --book=book.txt", "--book"),
-      ("--easy-first --easy-first", "--easy-first"),
-      ("--week 1 --week 2", "--week"),
-      ("--answers --answers", "--answers"),
-      ("--list --list", "--list"),
-      ("-o first --out second", "--out"),
-      ("--out first -osecond", "-o"),
-    ] {
-      run = run_command("2027 {arguments}")
-      expect run.exit_code == 2 and run.stdout == ""
-      expect run.stderr.contains(option) and run.stderr.contains("was given twice")
-    }
   })
 }
 

@@ -1,6 +1,5 @@
 // Runs the real main on a simulated machine. The tests here are of a plain year. Those of any other
 // subject are in that subject's file, and share these helpers.
-import sim
 import server/scenarios { read_file, run_command, write_file }
 import ./line
 import ./rejected
@@ -48,34 +47,6 @@ test "one week is the same as it is in the whole year" with scenarios {
 
     expect week.starts_with("Week 52 of 2027") and week.contains("It takes")
     expect run_command("2027 --seed 7 --answers").stdout.ends_with(week)
-  })
-}
-
-test "the pictures are saved under the year and the week" with scenarios {
-  with_tool(() => {
-    expect run_command("2027 --week 3 --out new/folder").exit_code == 0
-    expect read_file("new/folder/2027-W03-riddle.svg") is some(card) and card.contains("Week 3 of")
-    expect read_file("new/folder/2027-W03-key.svg") is some(key) and key.contains("Key · Week 3 of")
-    expect read_file("new/folder/2027-W04-riddle.svg") is none
-  })
-}
-
-test "a folder that can't be made is reported" with scenarios {
-  with_tool(() => {
-    write_file("taken", "a file")
-    run = run_command("2027 --out taken")
-    expect run.exit_code == 1 and run.stdout == "" and run.stderr.starts_with(`jugs: "taken"`)
-    expect read_file("taken") == "a file"
-  })
-}
-
-test "an old picture is replaced, and other files are left alone" with scenarios {
-  with_tool(() => {
-    write_file("pictures/2027-W03-key.svg", "an old key")
-    write_file("pictures/2027-W04-key.svg", "another week")
-    expect run_command("2027 --week 3 --out pictures").exit_code == 0
-    expect read_file("pictures/2027-W03-key.svg") is some(key) and key.starts_with("<svg ")
-    expect read_file("pictures/2027-W04-key.svg") == "another week"
   })
 }
 
@@ -241,7 +212,7 @@ test "week 6 skips jugs of 22, 13 and 3, which would repeat an earlier week" wit
 }
 
 // The owner gave this list, word for word.
-const list_of_2027 = """
+pub const list_of_2027 = """
   2027-W01 22 from 24 18 7 drain
   2027-W02 21 from 23 20 13 tap+drain
   2027-W03 20 from 24 17 9 3 sealed
@@ -301,14 +272,6 @@ test "a list has just a line for each week" with scenarios {
   with_tool(() => {
     run = run_command("2027 --list")
     expect run.exit_code == 0 and run.stderr == "" and run.stdout == list_of_2027
-  })
-}
-
-test "a list can be of one week, and its pictures are still saved" with scenarios {
-  with_tool(() => {
-    expect run_command("2027 --list --week 2 --out pictures").stdout
-      == "2027-W02 21 from 23 20 13 tap+drain\n"
-    expect read_file("pictures/2027-W02-key.svg") is not none
   })
 }
 
@@ -466,16 +429,6 @@ test "an empty book changes nothing, and nor does a comment that isn't UTF-8" wi
   with_tool(() => {
     write_file("book.txt", each<List<u8>>([], ['#', 0xe9, '\n']))
     expect run_command("2027 --book book.txt --list").stdout == list_of_2027
-  })
-}
-
-test "a picture is never saved over the book" with scenarios {
-  with_tool(() => {
-    write_file("pictures/2027-W02-key.svg", list_of_2027)
-    run = run_command("2027 --book pictures/2027-W02-key.svg --out pictures")
-    expect run.exit_code == 2 and run.stdout == "" and run.stderr.contains("replace the book")
-    expect read_file("pictures/2027-W02-key.svg") == list_of_2027
-    expect read_file("pictures/2027-W01-riddle.svg") is none
   })
 }
 
@@ -784,113 +737,5 @@ test "a book's lines may end in CR alone, or in a mix" with scenarios {
       "# Our book\r\r\n2027-W10 4 from 8 5 3 sealed\n# Next\r2027-W10 6 from 9 4 tap+drain\r\n"
     expect refusal_of("2027 --list", mixed, 2)
       == "jugs: line 5 of the book: 2027-W10 already has a different riddle\n"
-  })
-}
-
-test "a failed save says what to do, and leaves no riddle beside an old key" with scenarios {
-  with_tool(() => {
-    expect run_command("2027 --week 1 --out out").exit_code == 0
-    (card, key) = (read_file("out/2027-W01-riddle.svg"), read_file("out/2027-W01-key.svg"))
-
-    // A riddle fits in this, but not a key.
-    scenarios.main_host().edit_disk(disk => { disk.max_file_size = 8192 })
-    run = run_command("2027 --seed 5 --out out")
-    expect read_file("out/2027-W01-key.svg") is none
-      or (read_file("out/2027-W01-key.svg") == key and read_file("out/2027-W01-riddle.svg") == card)
-    expect run.exit_code == 1 and run.stdout == ""
-    expect run.stderr
-      == `jugs: "out/2027-W01-key.svg": it's too large; the pictures are incomplete, so run it again`
-        + "\n"
-  })
-}
-
-test "a folder in a picture's place is named, and left alone" with scenarios {
-  with_tool(() => {
-    name = each("2027-W03-riddle.svg", "2027-W03-key.svg")
-    write_file("out/{name}/note.txt", "A folder stands where the key should go.\n")
-    run = run_command("2027 --week 3 --out out")
-    expect run.exit_code == 1 and run.stdout == "" and run.stderr.contains(name)
-    expect run.stderr.contains("the pictures are incomplete")
-    expect read_file("out/{name}/note.txt") is not none
-  })
-}
-
-// Writes a book, and returns a command that saves its first week. The book keeps every week, so
-// that a run is quick enough to be tried with each fault.
-fn saving_command(target: Int) -> Text {
-  var rows: List<Text> = ["2027-W01 {target} from 3 2 tap+drain\n"]
-  for large in 4..=24 {
-    for small in 2..large - 1 {
-      if rows.size < 52 and large.gcd(small) == 1 {
-        rows.push("2027-W{(rows.size + 1).zero_pad(2)} 1 from {large} {small} sealed\n")
-      }
-    }
-  }
-
-  write_file("book{target}.txt", rows.join(""))
-  "2027 --book book{target}.txt --week 1 --list --out out"
-}
-
-fn saved_pair() -> (Text?, Text?) {
-  (read_file("out/2027-W01-riddle.svg"), read_file("out/2027-W01-key.svg"))
-}
-
-fn pair_from(command: Str) -> (Text?, Text?) {
-  expect run_command(command).exit_code == 0
-  saved_pair()
-}
-
-test "wherever a save fails or is killed, a week's pictures belong together" with scenarios {
-  set_time_limit(120s)
-  with_tool(() => {
-    command = saving_command(2)
-    new_pair = pair_from(command)
-    old_pair = pair_from(saving_command(3))
-    write_file("out/note.txt", "Mine")
-    book = read_file("book2.txt")
-
-    run = simulate(except: [:power_loss], () => run_command(command))
-    pair = saved_pair()
-    expect pair == old_pair or pair == new_pair or pair.0 is none or pair.1 is none
-    expect run.exit_code != 0 or pair == new_pair
-    if run.exit_code == 1 and not run.stderr.contains("the output is incomplete") {
-      // Before anything is saved, the book is looked at too, to see that it isn't a picture.
-      expect run.stderr.starts_with(`jugs: "out`)
-        or (run.stderr.starts_with(`jugs: "book2.txt"`) and pair == old_pair)
-      expect run.stdout == ""
-      expect run.stderr.ends_with("the pictures are incomplete, so run it again\n")
-    }
-
-    expect read_file("out/note.txt") == "Mine" and read_file("book2.txt") == book
-    expect pair_from(command) == new_pair
-  })
-}
-
-// Pictures aren't synced, so a power cut may leave one damaged. That misleads nobody.
-test "a power cut leaves no old picture beside a new one" with scenarios {
-  set_time_limit(120s)
-  with_tool(() => {
-    command = saving_command(2)
-    write_file("out/2027-W01-riddle.svg", "old")
-    write_file("out/2027-W01-key.svg", "old")
-    _ = simulate(only: [:crash, :power_loss], () => run_command(command))
-    (card, key) = saved_pair()
-    expect card is none or key is none or (card == "old") == (key == "old")
-  })
-}
-
-test "two runs that save to one folder at once don't mix their pictures" with scenarios {
-  set_time_limit(120s)
-  with_tool(() => scenarios.check_concurrent(saving_command(2), saving_command(3)))
-}
-
-test "pictures are saved on a disk that can't lock or sync a folder" with scenarios {
-  with_tool(() => {
-    scenarios.main_host().edit_disk(disk => {
-      disk.has_flock = false
-      disk.can_sync_folders = false
-    })
-
-    expect pair_from(saving_command(2)) != pair_from(saving_command(3))
   })
 }

@@ -2,7 +2,6 @@
 // subject are in that subject's file, and share these helpers.
 import server/scenarios { read_file, run_command, write_file }
 import ./line
-import ./rejected
 import ./riddle
 
 pub fn with_tool(scene: fn()) { scenarios.run(main, autostart: false, scene) }
@@ -20,11 +19,12 @@ pub fn week_in(arguments: Str) -> Text {
   run.stdout.strip_prefix("{rules}\n\n") else panic("the rules should come first")
 }
 
-// Runs a command that has to fail, and to print, save and change nothing. Returns its message.
-fn refusal_of(arguments: Str, text: Str, exit_code: Int) -> Text {
-  write_file("book.txt", text)
+// Runs a command with this book and a folder for pictures. It has to fail, and to print, save and
+// change nothing. Returns its message.
+pub fn refusal_of(arguments: Str, book_text: Str, exit_code: Int) -> Text {
+  write_file("book.txt", book_text)
   run = run_command("{arguments} --book book.txt --out pictures")
-  expect run.exit_code == exit_code and run.stdout == "" and read_file("book.txt") == text
+  expect run.exit_code == exit_code and run.stdout == "" and read_file("book.txt") == book_text
   expect ["2027", "2028"].all(year => read_file("pictures/{year}-W01-riddle.svg") is none)
   run.stderr
 }
@@ -432,31 +432,6 @@ test "an empty book changes nothing, and nor does a comment that isn't UTF-8" wi
   })
 }
 
-fn worn_out_book() -> Text {
-  list_of_2027.replace("2027-W01 22 from 24 18 7 drain", "2026-W30 5 from 21 14 9 tap+drain")
-    + rejected.drain_riddles
-}
-
-test "a week takes the best of the few sets of jugs that are left" with scenarios {
-  with_tool(() => {
-    write_file("book.txt", worn_out_book())
-    run = run_command("2027 --book book.txt --week 1 --list")
-    expect run.exit_code == 0 and run.stdout == "2027-W01 22 from 24 19 3 drain\n"
-  })
-}
-
-test "a year that runs out says which week, even if another was asked for" with scenarios {
-  set_time_limit(120s)
-  with_tool(() => {
-    for arguments in ["2028 --list", "2028 --week 1"] {
-      expect refusal_of(arguments, worn_out_book(), 1)
-        == "jugs: no new riddle is left for week 10 (2028-W10)\n"
-    }
-
-    expect refusal_of("2028 --week 53", worn_out_book(), 2).contains("only 52 weeks")
-  })
-}
-
 test "rejecting a week replaces it with one like it, and keeps the rest" with scenarios {
   with_tool(() => {
     week = each(7, 11)  // Week 11 is impossible.
@@ -470,18 +445,6 @@ test "rejecting a week replaces it with one like it, and keeps the rest" with sc
     (before, after) = (line.parse(old_line), line.parse(new_line))
     expect after.setup != before.setup and after.setup.conditions == before.setup.conditions
     expect riddle.pose(after.setup, after.target).is_impossible() == (week == 11)
-  })
-}
-
-test "a run fails in the same way with --easy-first" with scenarios {
-  set_time_limit(120s)
-  with_tool(() => {
-    expect refusal_of("2027 --easy-first --week 53", "", 2).contains("2027 has only 52 weeks")
-    expect refusal_of("2027 --easy-first --list --answers", "", 2)
-      == refusal_of("2027 --list --answers", "", 2)
-    expect refusal_of("2027 --easy-first", "nonsense\n", 2) == refusal_of("2027", "nonsense\n", 2)
-    expect refusal_of("2028 --easy-first --week 1", worn_out_book(), 1)
-      == "jugs: no new riddle is left for week 10 (2028-W10)\n"
   })
 }
 

@@ -1,6 +1,7 @@
 import server/scenarios { run_command, write_file }
 import ./line { Line }
-import ./main { list_of_2027, week_in, with_tool }
+import ./main { list_of_2027, refusal_of, week_in, with_tool }
+import ./running_out { worn_out_book }
 import ./samples
 import ./week_name { WeekName }
 
@@ -279,5 +280,17 @@ test "--easy-first leaves a kept week its riddle" with scenarios {
       write_file("book.txt", list)
       expect run_command("2027 --book book.txt --seed 9 --easy-first --list").stdout == list
     }
+  })
+}
+
+test "a run fails in the same way with --easy-first" with scenarios {
+  set_time_limit(120s)
+  with_tool(() => {
+    expect refusal_of("2027 --easy-first --week 53", "", 2).contains("2027 has only 52 weeks")
+    expect refusal_of("2027 --easy-first --list --answers", "", 2)
+      == refusal_of("2027 --list --answers", "", 2)
+    expect refusal_of("2027 --easy-first", "nonsense\n", 2) == refusal_of("2027", "nonsense\n", 2)
+    expect refusal_of("2028 --easy-first --week 1", worn_out_book(), 1)
+      == "jugs: no new riddle is left for week 10 (2028-W10)\n"
   })
 }

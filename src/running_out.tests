@@ -1,5 +1,35 @@
-// The owner gave these lines, which use up nearly every riddle that has just a drain.
-pub const drain_riddles = """
+// What the command does when a book leaves few new riddles, or none.
+import server/scenarios { run_command, write_file }
+import ./main { list_of_2027, refusal_of, with_tool }
+
+// It keeps all of 2027 but week 1, and has used up nearly every riddle that has just a drain.
+pub fn worn_out_book() -> Text {
+  list_of_2027.replace("2027-W01 22 from 24 18 7 drain", "2026-W30 5 from 21 14 9 tap+drain")
+    + rejected_drain_riddles
+}
+
+test "a week takes the best of the few sets of jugs that are left" with scenarios {
+  with_tool(() => {
+    write_file("book.txt", worn_out_book())
+    run = run_command("2027 --book book.txt --week 1 --list")
+    expect run.exit_code == 0 and run.stdout == "2027-W01 22 from 24 19 3 drain\n"
+  })
+}
+
+test "a year that runs out says which week, even if another was asked for" with scenarios {
+  set_time_limit(120s)
+  with_tool(() => {
+    for arguments in ["2028 --list", "2028 --week 1"] {
+      expect refusal_of(arguments, worn_out_book(), 1)
+        == "jugs: no new riddle is left for week 10 (2028-W10)\n"
+    }
+
+    expect refusal_of("2028 --week 53", worn_out_book(), 2).contains("only 52 weeks")
+  })
+}
+
+// The owner gave these lines.
+const rejected_drain_riddles = """
   rejected 22 from 24 18 7 drain
   rejected 21 from 24 16 11 drain
   rejected 17 from 20 13 9 drain

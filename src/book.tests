@@ -1,3 +1,5 @@
+import server/scenarios { run_command, write_file }
+import ./main { list_of_2027, refusal_of, week_in, with_tool }
 import ./samples
 
 fn book_of(rows: [Str], year: Year = 2027) -> Book { parse(rows.join("\n") + "\n", year) }
@@ -110,4 +112,134 @@ test "an empty line counts too, unless it would part a CR from its LF" {
   (endings, count) = each(("\r\r", 2), ("\n\r", 2), ("\r\n", 1), ("\r\r\n\n", 3), ("\r\n\r\n", 2))
   expect parse("{endings}nonsense\n", 2027) fails Refusal { line_number, .. }
     and line_number == count + 1
+}
+
+// The rest run the whole command. These show how it reads or refuses a book.
+
+test "an empty book changes nothing, and nor does a comment that isn't UTF-8" with scenarios {
+  with_tool(() => {
+    write_file("book.txt", each<List<u8>>([], ['#', 0xe9, '\n']))
+    expect run_command("2027 --book book.txt --list").stdout == list_of_2027
+  })
+}
+
+test "a book's lines may end in CR alone, or in a mix" with scenarios {
+  with_tool(() => {
+    write_file("book.txt", "# Our book\r2027-W10 4 from 3 8 5 sealed\r")
+    run = run_command("2027 --book book.txt --week 10 --list")
+    expect run.exit_code == 0 and run.stdout == "2027-W10 4 from 8 5 3 sealed\n"
+
+    mixed =
+      "# Our book\r\r\n2027-W10 4 from 8 5 3 sealed\n# Next\r2027-W10 6 from 9 4 tap+drain\r\n"
+    expect refusal_of("2027 --list", mixed, 2)
+      == "jugs: line 5 of the book: 2027-W10 already has a different riddle\n"
+  })
+}
+
+test "a book whose last line has no ending is refused" with scenarios {
+  with_tool(() => {
+    expect refusal_of("2028 --list", "2027-W01 22 from 24 18 7 drain\n\n# 2028", 2)
+      == "jugs: line 3 of the book: it may be cut off; if it's whole, end it with a newline\n"
+    expect refusal_of("2027 --week 2 --list", "2027-W02 21 from 23 20 13 tap", 2)
+      == "jugs: line 1 of the book: it may be cut off; if it's whole, end it with a newline\n"
+  })
+}
+
+test "a refusal says why, and names the line" with scenarios {
+  with_tool(() => {
+    same_answer = "2027-W37 22 from 24 14 3 tap\n# Much the same\n2027-W05 22 from 23 14 3 tap\n"
+    expect refusal_of("2027", same_answer, 2)
+      == "jugs: line 3 of the book: 2027-W37 already has this answer, scaled or not\n"
+    no_such_week = "2026-W53 6 from 9 4 tap+drain\n2027-W53 4 from 5 3 tap+drain\n"
+    expect refusal_of("2028", no_such_week, 2)
+      == "jugs: line 2 of the book: its year has no such week\n"
+  })
+}
+
+test "a book that can't be read is refused" with scenarios {
+  with_tool(() => {
+    write_file("folder/book.txt", "")
+    for name in ["missing.txt", "folder"] {
+      run = run_command("2027 --book {name}")
+      expect run.exit_code == 2 and run.stdout == "" and run.stderr.contains("can't be read")
+    }
+  })
+}
+
+// These show kept and rejected weeks. The owner gave the printed ones, word for word.
+
+test "a kept riddle needn't beat the routine" with scenarios {
+  with_tool(() => {
+    write_file("book.txt", "# The classic\n\n2027-W10 4 from 3 8 5 sealed\n")
+    expect week_in("2027 --book book.txt --week 10 --answers") == """
+      Week 10 of 2027, from Monday, March 8
+      You have unmarked jugs that hold 8, 5 and 3 liters. The 8-liter jug is full,
+      and the others are empty. There's no tap, and you mustn't waste a drop. Get
+      exactly 4 liters into one jug in as few moves as you can, or show that it
+      can't be done.
+
+      It takes 6 moves, and no fewer will do. The obvious routine takes 6 moves at
+      best: keep pouring the 5-liter jug into the 3-liter jug, refill the first
+      from the 8-liter jug whenever it's empty, and pour the second into the
+      8-liter jug whenever it's full. If both are due at once, the refill comes
+      last.
+
+                                 8 L  5 L  3 L
+          Start                    8    0    0
+      1.  Pour the 8 into the 5    3    5    0
+      2.  Pour the 5 into the 3    3    2    3
+      3.  Pour the 3 into the 8    6    2    0
+      4.  Pour the 5 into the 3    6    0    2
+      5.  Pour the 8 into the 5    1    5    2
+      6.  Pour the 5 into the 3    1    4    3
+
+      """
+  })
+}
+
+test "a kept riddle may take one move, and repeat other lines" with scenarios {
+  with_tool(() => {
+    write_file(
+      "book.txt",
+      """
+        rejected 5 from 5 2 tap+drain
+        2027-W13 5 from 5 2 tap+drain
+        2026-W02 5 from 5 2 tap+drain
+        2027-W13 5 from 2 5 tap+drain
+
+        """,
+    )
+    expect week_in("2027 --book book.txt --week 13 --answers") == """
+      Week 13 of 2027, from Monday, March 29
+      You have unmarked jugs that hold 5 and 2 liters. They start empty. You may
+      fill them at a tap, and empty them down a drain. Get exactly 5 liters into
+      one jug in as few moves as you can, or show that it can't be done.
+
+      It takes 1 move, and no fewer will do. The obvious routine takes 1 move at
+      best: keep pouring the 5-liter jug into the 2-liter jug, refill the first at
+      the tap whenever it's empty, and pour the second down the drain whenever
+      it's full. If both are due at once, the refill comes last.
+
+                      5 L  2 L
+          Start         0    0
+      1.  Fill the 5    5    0
+
+      """
+  })
+}
+
+test "rejecting a week replaces it with one like it, and keeps the rest" with scenarios {
+  with_tool(() => {
+    week = each(7, 11)  // Week 11 is impossible.
+    old_line = list_of_2027.lines()[week - 1]
+    name = old_line[..8]
+    write_file("book.txt", list_of_2027.replace(name, "rejected"))
+    list = run_command("2027 --book book.txt --list").stdout
+    new_line = list.lines()[week - 1]
+    expect list == list_of_2027.replace(old_line, new_line)
+
+    (before, after) = (line.parse(old_line), line.parse(new_line))
+    expect after.setup != before.setup and after.setup.conditions == before.setup.conditions
+    expect riddle.pose(after.setup, after.target).is_impossible() == (week == 11)
+  })
 }

@@ -1,6 +1,6 @@
 // An editor's book of riddles: those that a year keeps, and all that it mustn't repeat.
 import ./line { Flaw, Line }
-import ./repeats { apart_both_ways, are_apart, is_in_proportion, is_repeat }
+import ./repeats { apart_both_ways, are_apart, have_same_jugs, have_same_answer }
 import ./riddle { Riddle }
 import ./week_name { WeekName, Year }
 
@@ -89,22 +89,22 @@ fn Book.add(edit self, given: Line) {
       fail Clash.other_riddle(week)
     }
 
-    if week.year == @year { @check_is_new(posed) }
+    if week.year == @year { @check_apart_from_kept(posed) }
     @by_week[week] = posed
   }
 
   @riddles.push(posed)
 }
 
-fn Book.check_is_new(self, posed: Riddle) {
+fn Book.check_apart_from_kept(self, posed: Riddle) {
   claim succeeds == every week, kept in @by_week {
     if week.year == @year { are_apart(kept, posed) and are_apart(posed, kept) }
   }
 
   for week, kept in @by_week {
     if week.year != @year { continue }
-    if is_in_proportion(kept.setup, posed.setup) { fail Clash.same_jugs(week) }
-    if is_repeat(kept, posed) { fail Clash.same_answer(week) }
+    if have_same_jugs(kept.setup, posed.setup) { fail Clash.same_jugs(week) }
+    if have_same_answer(kept, posed) { fail Clash.same_answer(week) }
     proof apart_both_ways(kept, posed)
   }
 }

@@ -3,7 +3,7 @@ import random { Rng }
 import ./book { Book }
 import ./jugs { Conditions, Setup }
 import ./repeats {
-  apart_both_ways, are_apart, are_scaled, is_in_proportion, is_repeat, share_answer,
+  apart_both_ways, are_apart, share_jugs, have_same_jugs, have_same_answer, share_answer,
 }
 import ./riddle { Kind, Riddle, is_for, merit }
 
@@ -148,9 +148,9 @@ fn best_of_shortlist(setups: [Setup], kind: Kind, earlier: [Riddle], edit rng: R
       }
     }
 
-    if earlier.any(other => is_in_proportion(other.setup, setup)) { continue }
+    if earlier.any(other => have_same_jugs(other.setup, setup)) { continue }
     best = best_for(setup, kind, edit rng) else continue
-    if earlier.any(other => is_repeat(other, best)) { continue }
+    if earlier.any(other => have_same_answer(other, best)) { continue }
     shortlist.push(best)
     if shortlist.size == shortlist_size { break }
   }
@@ -198,7 +198,7 @@ pub spec fn suits(book: Book, number: Int, found: Riddle) -> Bool {
 }
 
 spec fn is_new(setup: Setup, earlier: [Riddle]) -> Bool {
-  every other in earlier { not are_scaled(other.setup, setup) }
+  every other in earlier { not share_jugs(other.setup, setup) }
 }
 
 spec fn has_new_answer(found: Riddle, earlier: [Riddle]) -> Bool {

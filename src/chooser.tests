@@ -67,7 +67,7 @@ test "every kind of week has enough different jugs for a whole year" {
   for setup in all_setups(conditions) {
     riddles = riddle.all_for(setup, kind)
     if riddles.is_empty() or shapes.has(in_lowest_terms(setup.sizes)) { continue }
-    if riddles.any(found => posed.any(other => is_repeat(other, found))) { continue }
+    if riddles.any(found => posed.any(other => have_same_answer(other, found))) { continue }
     shapes.add(in_lowest_terms(setup.sizes))
     posed.append(riddles)
     if shapes.size == needed { break }
@@ -178,5 +178,5 @@ test "a week skips the riddle of a line, whatever its week" {
   rng = random.new(1)
   chosen = choose(book.parse(row.replace("rejected", week) + "\n", 2027), 1, edit rng)[0]
   expect chosen.setup.conditions == usual.setup.conditions
-  expect chosen.setup != usual.setup and not is_repeat(usual, chosen)
+  expect chosen.setup != usual.setup and not have_same_answer(usual, chosen)
 }

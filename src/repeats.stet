@@ -1,8 +1,10 @@
 // Tells when two riddles have the same jugs or answer, so that solving one gives the other away.
+// "The same" always means scaled or not. The code asks `have_same_jugs` and `have_same_answer`, and
+// the claims define those for themselves, as `share_jugs` and `share_answer`.
 import ./jugs { Setup, played }
 import ./riddle { Riddle }
 
-pub fn is_repeat(a: Riddle, b: Riddle) -> Bool {
+pub fn have_same_answer(a: Riddle, b: Riddle) -> Bool {
   claim result == share_answer(a, b)
 
   :solved(ours) = a.answer else return false
@@ -11,14 +13,17 @@ pub fn is_repeat(a: Riddle, b: Riddle) -> Bool {
   our_history = a.setup.replay(ours.moves)
   their_history = b.setup.replay(theirs.moves)
   for count in 1..our_history.size {
-    if not are_alike(our_history[count], a.target, their_history[count], b.target) { return false }
+    if not have_same_amounts(our_history[count], a.target, their_history[count], b.target) {
+      return false
+    }
   }
 
   true
 }
 
-// Multiplies each side by the other's target, which brings them to the same scale.
-fn are_alike(ours: [Int], our_target: Int, theirs: [Int], their_target: Int) -> Bool {
+// Whether two sets of levels have the same amounts of water, whichever jugs hold them. Multiplying
+// each side by the other's target brings them to the same scale.
+fn have_same_amounts(ours: [Int], our_target: Int, theirs: [Int], their_target: Int) -> Bool {
   claim result
     == is_permutation(amounts_times(ours, their_target), amounts_times(theirs, our_target))
 
@@ -48,8 +53,8 @@ spec fn amounts_times(levels: [Int], factor: Int) -> [Int] {
   levels.filter(level => level > 0).map(level => level * factor)
 }
 
-pub fn is_in_proportion(a: Setup, b: Setup) -> Bool {
-  claim result == are_scaled(a, b)
+pub fn have_same_jugs(a: Setup, b: Setup) -> Bool {
+  claim result == share_jugs(a, b)
 
   ours = a.sizes.sorted()
   theirs = b.sizes.sorted()
@@ -63,7 +68,7 @@ pub fn is_in_proportion(a: Setup, b: Setup) -> Bool {
 }
 
 // Whether multiplying each of a's jugs by one fraction gives b's jugs.
-pub spec fn are_scaled(a: Setup, b: Setup) -> Bool {
+pub spec fn share_jugs(a: Setup, b: Setup) -> Bool {
   ours = a.sizes.sorted()
   theirs = b.sizes.sorted()
   ours.size == theirs.size and any scale: (Int, Int) {
@@ -73,7 +78,7 @@ pub spec fn are_scaled(a: Setup, b: Setup) -> Bool {
   }
 }
 
-// Names the fraction that `are_scaled` asks for.
+// Names the fraction that `share_jugs` asks for.
 proof fn scales_by(a: Setup, b: Setup, scale: (Int, Int)) {
   spec ours = a.sizes.sorted()
   spec theirs = b.sizes.sorted()
@@ -81,13 +86,13 @@ proof fn scales_by(a: Setup, b: Setup, scale: (Int, Int)) {
       and scale.0 > 0
       and scale.1 > 0
       and (every jug in 0..ours.size { ours[jug] * scale.0 == theirs[jug] * scale.1 }) {
-    are_scaled(a, b)
+    share_jugs(a, b)
   }
 }
 
 // Whether two riddles have neither the same jugs nor the same answer, scaled or not.
 pub spec fn are_apart(a: Riddle, b: Riddle) -> Bool {
-  not are_scaled(a.setup, b.setup) and not share_answer(a, b)
+  not share_jugs(a.setup, b.setup) and not share_answer(a, b)
 }
 
 pub proof fn apart_both_ways(a: Riddle, b: Riddle) {
@@ -101,7 +106,7 @@ pub proof fn apart_both_ways(a: Riddle, b: Riddle) {
         and scale.0 > 0
         and scale.1 > 0
         and (every jug in 0..ours.size { theirs[jug] * scale.0 == ours[jug] * scale.1 }) {
-      are_scaled(a.setup, b.setup)
+      share_jugs(a.setup, b.setup)
     }
   } by {
     scales_by(a.setup, b.setup, (scale.1, scale.0))

@@ -14,12 +14,12 @@ test "an answer is the same whatever the jugs, the conditions and the scale" {
     (solvable([14, 5, 3], :tap_and_drain, 7), solvable([21, 10, 6], :tap_only, 14)),
     (solvable([14, 11, 8, 4], :sealed, 12), solvable([21, 13, 12, 6], :sealed, 18)),
   )
-  expect is_repeat(a, b) and is_repeat(b, a)
+  expect have_same_answer(a, b) and have_same_answer(b, a)
 }
 
 test "it doesn't matter which jug holds an amount" {
   a = solvable([24, 14, 3], :tap_only, 22)
-  expect is_repeat(a, solvable([23, 3, 14], :tap_only, 22))
+  expect have_same_answer(a, solvable([23, 3, 14], :tap_only, 22))
 }
 
 test "answers differ if their targets do, or just one move's amounts, or their lengths" {
@@ -28,22 +28,23 @@ test "answers differ if their targets do, or just one move's amounts, or their l
     (solvable([23, 14, 9, 3], :sealed, 16), solvable([23, 20, 14, 9], :sealed, 16)),
     (solvable([22, 7, 3], :tap_only, 17), solvable([18, 13, 3], :tap_only, 17)),
   )
-  expect not is_repeat(a, b) and not is_repeat(b, a)
+  expect not have_same_answer(a, b) and not have_same_answer(b, a)
 }
 
 test "an impossible riddle repeats nothing" {
   other = each(samples.near_miss(), samples.shortcut())
-  expect not is_repeat(samples.near_miss(), other) and not is_repeat(other, samples.near_miss())
+  expect not have_same_answer(samples.near_miss(), other)
+    and not have_same_answer(other, samples.near_miss())
 }
 
 fn sealed(sizes: List<Int>) -> Setup { Setup { sizes, conditions: :sealed } }
 
 test "jugs are in proportion if they're scaled by any fraction, in any order" {
-  expect is_in_proportion(sealed([8, 5, 3]), sealed([8, 5, 3]))
-  expect is_in_proportion(sealed([8, 5, 3]), sealed([16, 10, 6]))
-  expect is_in_proportion(sealed([15, 9, 6]), sealed([4, 10, 6]))
-  expect not is_in_proportion(sealed([8, 5, 3]), sealed([16, 10, 7]))
-  expect not is_in_proportion(sealed([8, 5, 3]), sealed([9, 8, 5, 3]))
+  expect have_same_jugs(sealed([8, 5, 3]), sealed([8, 5, 3]))
+  expect have_same_jugs(sealed([8, 5, 3]), sealed([16, 10, 6]))
+  expect have_same_jugs(sealed([15, 9, 6]), sealed([4, 10, 6]))
+  expect not have_same_jugs(sealed([8, 5, 3]), sealed([16, 10, 7]))
+  expect not have_same_jugs(sealed([8, 5, 3]), sealed([9, 8, 5, 3]))
 }
 
 // The rest run the whole command. The owner gave these weeks, word for word.

@@ -4,7 +4,7 @@ import time { Date }
 import ./book { Book }
 import ./chooser
 import ./order
-import ./repeats { are_apart }
+import ./repeats { has_no_repeats, is_apart_from_all }
 import ./riddle { Riddle }
 import ./week_name { WeekName, Year, week_count }
 
@@ -13,11 +13,7 @@ pub data Week { year: Year, number: Int, monday: Date, riddle: Riddle }
 // Makes the book's year. The same book and seed always give the same calendar.
 pub fn make(book: Book, seed: Int, easy_first: Bool = false) -> List<Week> {
   // No two weeks have the same jugs or answer, scaled or not.
-  claim if succeeds {
-    every later in 0..result.size {
-      every earlier in 0..later { are_apart(result[earlier].riddle, result[later].riddle) }
-    }
-  }
+  claim if succeeds { has_no_repeats(result.map(week => week.riddle)) }
 
   // A kept week gets exactly its riddle.
   claim if succeeds {
@@ -30,8 +26,7 @@ pub fn make(book: Book, seed: Int, easy_first: Bool = false) -> List<Week> {
   claim if succeeds {
     every week in result {
       if not book.by_week.has(week.name()) {
-        chooser.has_best_target(week.riddle)
-          and every used in book.riddles { are_apart(used, week.riddle) }
+        chooser.has_best_target(week.riddle) and is_apart_from_all(week.riddle, book.riddles)
       }
     }
   }

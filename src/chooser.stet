@@ -3,7 +3,7 @@ import random { Rng }
 import ./book { Book }
 import ./jugs { Conditions, Setup }
 import ./repeats {
-  apart_both_ways, are_apart, share_jugs, have_same_jugs, have_same_answer, share_answer,
+  apart_both_ways, are_apart, has_no_repeats, have_same_answer, have_same_jugs, is_apart_from_all,
 }
 import ./riddle { Kind, Riddle, is_for, merit }
 
@@ -27,11 +27,7 @@ pub fn choose(book: Book, count: Size, edit rng: Rng) -> List<Riddle> {
   }
 
   // No riddle has an earlier one's jugs or answer, scaled or not.
-  claim if succeeds {
-    every later in 0..result.size {
-      every earlier in 0..later { are_apart(result[earlier], result[later]) }
-    }
-  }
+  claim if succeeds { has_no_repeats(result) }
 
   kept = List.filled_by(count, at => book.kept(at + 1))
   all_conditions = deal_conditions(kept, edit rng)
@@ -96,9 +92,7 @@ fn best_new_riddle(
   earlier: [Riddle],
   edit rng: Rng,
 ) -> Riddle? {
-  claim if result is some(best) {
-    is_new(best.setup, earlier) and has_new_answer(best, earlier) and has_best_target(best)
-  }
+  claim if result is some(best) { is_apart_from_all(best, earlier) and has_best_target(best) }
 
   var setups = all_setups(conditions)
   rng.shuffle(edit setups)
@@ -108,9 +102,7 @@ fn best_new_riddle(
 // The shortlist is the first few of these sets of jugs that are new, and whose best riddle of this
 // kind has a new answer.
 fn best_of_shortlist(setups: [Setup], kind: Kind, earlier: [Riddle], edit rng: Rng) -> Riddle? {
-  claim if result is some(best) {
-    is_new(best.setup, earlier) and has_new_answer(best, earlier) and has_best_target(best)
-  }
+  claim if result is some(best) { is_apart_from_all(best, earlier) and has_best_target(best) }
 
   claim if result is some(best) {
     any setup in setups { is_for(best, setup, kind) }
@@ -126,9 +118,7 @@ fn best_of_shortlist(setups: [Setup], kind: Kind, earlier: [Riddle], edit rng: R
 
   // It gives up only if no jugs are left.
   claim if result is none {
-    every setup in setups {
-      not (is_never_skipped(setup, kind, earlier) and poses_riddle(setup, kind))
-    }
+    every setup in setups { not is_never_skipped(setup, kind, earlier) }
   }
 
   var shortlist = List<Riddle>()
@@ -136,14 +126,13 @@ fn best_of_shortlist(setups: [Setup], kind: Kind, earlier: [Riddle], edit rng: R
     invariant shortlist.size < 6
       and shortlist.size <= setups[..done].count(before => is_candidate(before, kind, earlier))
     invariant every listed in shortlist {
-      is_new(listed.setup, earlier)
-        and has_new_answer(listed, earlier)
+      is_apart_from_all(listed, earlier)
         and has_best_target(listed)
         and any tried in setups { is_for(listed, tried, kind) }
     }
 
     invariant every tried in setups[..done] {
-      if is_never_skipped(tried, kind, earlier) and poses_riddle(tried, kind) {
+      if is_never_skipped(tried, kind, earlier) {
         any listed in shortlist { is_unbeaten(listed, tried, kind) }
       }
     }
@@ -193,16 +182,8 @@ fn falling_sizes(count: Int, at_most: Int) -> List<List<Int>> {
 pub spec fn suits(book: Book, number: Int, found: Riddle) -> Bool {
   match book.kept(number) {
     some(given) => found == given
-    none => has_best_target(found) and every used in book.riddles { are_apart(used, found) }
+    none => has_best_target(found) and is_apart_from_all(found, book.riddles)
   }
-}
-
-spec fn is_new(setup: Setup, earlier: [Riddle]) -> Bool {
-  every other in earlier { not share_jugs(other.setup, setup) }
-}
-
-spec fn has_new_answer(found: Riddle, earlier: [Riddle]) -> Bool {
-  every other in earlier { not share_answer(other, found) }
 }
 
 spec fn poses_riddle(setup: Setup, kind: Kind) -> Bool {
@@ -210,16 +191,16 @@ spec fn poses_riddle(setup: Setup, kind: Kind) -> Bool {
 }
 
 // Jugs can have several best riddles, with targets or solutions that tie. They're a candidate if
-// any of those has a new answer, and they're never skipped if all do.
+// any of those is apart from the earlier riddles, and a candidate is never skipped if all are.
 spec fn is_candidate(setup: Setup, kind: Kind, earlier: [Riddle]) -> Bool {
-  is_new(setup, earlier) and any best: Riddle {
-    is_best_for(best, setup, kind) and has_new_answer(best, earlier)
+  any best: Riddle {
+    is_best_for(best, setup, kind) and is_apart_from_all(best, earlier)
   }
 }
 
 spec fn is_never_skipped(setup: Setup, kind: Kind, earlier: [Riddle]) -> Bool {
-  is_new(setup, earlier) and every best: Riddle {
-    if is_best_for(best, setup, kind) { has_new_answer(best, earlier) }
+  is_candidate(setup, kind, earlier) and every best: Riddle {
+    if is_best_for(best, setup, kind) { is_apart_from_all(best, earlier) }
   }
 }
 

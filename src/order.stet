@@ -1,7 +1,7 @@
 // Puts a year's riddles in order, so that they get harder as it goes on.
 import ./book { Book }
 import ./jugs { Conditions }
-import ./repeats { apart_both_ways, are_apart }
+import ./repeats { apart_both_ways, are_apart, has_no_repeats }
 import ./riddle { Riddle }
 
 // The riddles are those of the book's year, starting with week 1.
@@ -137,12 +137,6 @@ spec fn goes_before(riddles: [Riddle], a: Int, b: Int) -> Bool {
     and 0 <= b < riddles.size
     and (length(riddles[a]) < length(riddles[b])
       or (length(riddles[a]) == length(riddles[b]) and a < b))
-}
-
-spec fn has_no_repeats(riddles: [Riddle]) -> Bool {
-  every later in 0..riddles.size {
-    every earlier in 0..later { are_apart(riddles[earlier], riddles[later]) }
-  }
 }
 
 spec fn length(found: Riddle) -> Int {

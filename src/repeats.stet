@@ -95,6 +95,17 @@ pub spec fn are_apart(a: Riddle, b: Riddle) -> Bool {
   not share_jugs(a.setup, b.setup) and not share_answer(a, b)
 }
 
+pub spec fn is_apart_from_all(found: Riddle, others: [Riddle]) -> Bool {
+  every other in others { are_apart(other, found) }
+}
+
+// The rule for a whole year: no riddle has an earlier one's jugs or answer.
+pub spec fn has_no_repeats(riddles: [Riddle]) -> Bool {
+  every later in 0..riddles.size {
+    every earlier in 0..later { are_apart(riddles[earlier], riddles[later]) }
+  }
+}
+
 pub proof fn apart_both_ways(a: Riddle, b: Riddle) {
   require are_apart(a, b)
   claim are_apart(b, a)

@@ -4,9 +4,8 @@ import io
 import system { unquoted_line }
 import ./book { Book, Refusal }
 import ./calendar { Week }
-import ./card
-import ./key
 import ./printout
+import ./saving { WouldReplaceBook, save_pictures }
 import ./week_name { WeekName, Year, week_count }
 
 // Makes a pouring riddle for every week of a year.
@@ -55,47 +54,6 @@ fn wanted_weeks(given: Book, options: Options) -> List<Week> {
   weeks = calendar.make(given, options.seed, options.easy_first)
   number = options.week else return weeks
   [weeks[number - 1]]
-}
-
-type WouldReplaceBook {}
-
-type Picture { path: Path, svg: Text }
-
-fn save_pictures(weeks: [Week], folder: Path, book_file: Path?) {
-  var pairs = List<[Picture; 2]>()
-  for week in weeks {
-    name = week.name().text()
-    pairs.push([
-      Picture { path: "{folder}/{name}-riddle.svg", svg: card.draw(week) },
-      Picture { path: "{folder}/{name}-key.svg", svg: key.draw(week) },
-    ])
-  }
-
-  io.make_folders(folder)
-  if book_file is some(file)
-      and pairs.any(pair => pair.any(picture => io.is_same_file(picture.path, file))) {
-    fail WouldReplaceBook {}
-  }
-
-  // Runs take turns, or a week could get one's riddle and another's key. A disk that has no locks
-  // is still good for one run at a time.
-  _lock: io.Lock? = io.lock("{folder}/") catch io.Error { reason: :unsupported, .. } { none }
-  for pair in pairs { replace_pair(pair[0], pair[1]) }
-}
-
-// Both old pictures are gone for good before either new one appears, so whatever stops this leaves
-// no old one beside a new one. They're removed once both saves have begun, since that's when a save
-// notes its file's permissions, and refuses a folder, a link or a file that mustn't be written.
-fn replace_pair(first: Picture, second: Picture) {
-  // The same command makes them again, so the new ones aren't worth waiting for the disk.
-  io.save_with(second.path, durable: false, add_to_second => {
-    io.save_with(first.path, durable: false, add_to_first => {
-      add_to_first(first.svg)
-      add_to_second(second.svg)
-      io.remove(second.path, durable: false)
-      io.remove(first.path)  // This syncs the folder, and so both removals.
-    })
-  })
 }
 
 fn main() -> u8 {

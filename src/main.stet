@@ -1,47 +1,13 @@
-// jugs YEAR [--seed N] [--book FILE] [--easy-first] [--week N] [--answers | --list] [--out FOLDER]
+// The command: reads the book, makes the year, saves and prints it, and reports any failure.
 import cli
 import io
 import system { unquoted_line }
 import ./book { Book, Refusal }
 import ./calendar { Week }
+import ./options { Options }
 import ./printout
 import ./saving { WouldReplaceBook, save_pictures }
-import ./week_name { WeekName, Year, week_count }
-
-// Makes a pouring riddle for every week of a year.
-data Options {
-  year: Year,
-  seed: Int = 0,      // another number gives another calendar
-  book: cli.File?,    // keep this file's weeks, and repeat none of its riddles
-  easy_first: Bool,   // put the riddles in order, easiest first; kept weeks stay
-  week: WeekNumber?,  // make only this week's riddle
-  answers: Bool,      // print each riddle's answer too
-  list: Bool,         // print just a line for each week
-  out: cli.File?,     // save the pictures in this folder
-} where not (list and answers), "--list can't go with --answers"
-
-type WeekNumber = Int where 1 <= it <= 53
-
-Options is cli.Cli {
-  year as "YEAR", book as "--book FILE", out as "-o --out FOLDER"
-}
-
-fn read_options() -> Options {
-  options = cli.read<Options>("jugs", reject_repeats: true)
-
-  // That lets a flag be repeated. No value or operand that it accepts starts with two dashes.
-  var seen = Set<Text>()
-  for argument in Env.args() {
-    word: Text = "{argument}"
-    if word.starts_with("--") and seen.has(word) {
-      fail cli.invalid("jugs", "{unquoted_line(word)} was given twice")
-    }
-
-    seen.add(word)
-  }
-
-  options
-}
+import ./week_name { WeekName }
 
 // Bytes that aren't UTF-8 do no harm in a comment, and break the form of any other line.
 fn read_book(options: Options) -> Book {
@@ -57,12 +23,7 @@ fn wanted_weeks(given: Book, options: Options) -> List<Week> {
 }
 
 fn main() -> u8 {
-  options = read_options() catch e { return cli.report(e) }
-  last_week = week_count(options.year)
-  if options.week is some(number) and number > last_week {
-    return cli.report(cli.invalid("jugs", "{options.year} has only {last_week} weeks"))
-  }
-
+  options = Options.read() catch e { return cli.report(e) }
   given = read_book(options) catch e {
     return match e {
       io.Error(error) => io.report(2, "jugs: the book can't be read: {error}")

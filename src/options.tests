@@ -40,6 +40,7 @@ test "any option that's given twice is named, however it's spelled" with scenari
       ("--week 1 --week 2", "--week"),
       ("--answers --answers", "--answers"),
       ("--list --list", "--list"),
+      ("--list --week 1 --list", "--list"),
       ("-o first --out second", "--out"),
       ("--out first -osecond", "-o"),
     ] {

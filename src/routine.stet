@@ -4,11 +4,13 @@
 // until it needs a tap or a drain that isn't there.
 import ./jugs { Levels, Move, Setup, all_allowed, fits, is_allowed, measures, moved, played }
 
+// A routine whose source or sink is none counts on the tap or the drain. If there's no spare jug,
+// it does so even where they're missing, which `can_refill` and `can_clear` tell.
 pub data Routine {
   scoop: Int,          // the jug that's poured
   receiver: Int,       // the jug that it's poured into
-  source: Int?,        // the jug that refills the scoop, or none for the tap
-  sink: Int?,          // the jug that the receiver is cleared into, or none for the drain
+  source: Int?,        // the spare jug that refills the scoop, if any
+  sink: Int?,          // the spare jug that the receiver is cleared into, if any
   refill_comes: Turn,  // when the scoop is empty just as the receiver is full
 }
 
@@ -139,8 +141,9 @@ fn routines_with(setup: Setup, scoop: Int, receiver: Int) -> List<Routine> {
       == (is_routine(setup, routine) and routine.scoop == scoop and routine.receiver == receiver)
   }
 
-  sources = helpers(setup, scoop, receiver, setup.conditions.has_tap)
-  sinks = helpers(setup, scoop, receiver, setup.conditions.may_waste)
+  spares = spare_jugs(setup, scoop, receiver)
+  sources = sources_or_sinks(spares, has_plumbing: setup.conditions.has_tap)
+  sinks = sources_or_sinks(spares, has_plumbing: setup.conditions.may_waste)
   var routines = List<Routine>()
   for i, source in sources {
     for j, sink in sinks {
@@ -162,22 +165,35 @@ fn routines_with(setup: Setup, scoop: Int, receiver: Int) -> List<Routine> {
   routines
 }
 
-// Returns the jugs that a routine has to spare, after a none if it may use the tap or the drain.
-// With just two jugs, it has nothing else to count on.
-fn helpers(setup: Setup, scoop: Int, receiver: Int, has_plumbing: Bool) -> List<Int?> {
+fn spare_jugs(setup: Setup, scoop: Int, receiver: Int) -> List<Int> {
+  proved require is_allowed(setup, :pour(scoop, receiver))
+  claim every jug: Int {
+    result.has(jug) == (0 <= jug < setup.sizes.size and jug != scoop and jug != receiver)
+  }
+
+  claim result.is_empty() == has_no_spare_jug(setup)
+
+  var spares = List<Int>()
+  for jug in 0..setup.sizes.size {
+    if jug != scoop and jug != receiver { spares.push(jug) }
+  }
+
+  spares
+}
+
+// Returns every source, or every sink, that a routine could have. None stands for the tap or the
+// drain. With no spare jug there's nothing else to count on, so it's listed even if it's missing.
+fn sources_or_sinks(spares: [Int], has_plumbing: Bool) -> List<Int?> {
   claim every choice: Int? {
     result.has(choice) == match choice {
-      some(jug) => 0 <= jug < setup.sizes.size and jug != scoop and jug != receiver
-      none => has_plumbing or setup.sizes.size == 2
+      some(jug) => spares.has(jug)
+      none => has_plumbing or spares.is_empty()
     }
   }
 
   var choices = List<Int?>()
-  if has_plumbing or setup.sizes.size == 2 { choices.push(none) }
-  for jug in 0..setup.sizes.size {
-    if jug != scoop and jug != receiver { choices.push(jug) }
-  }
-
+  if has_plumbing or spares.is_empty() { choices.push(none) }
+  for jug in spares { choices.push(jug) }
   choices
 }
 
@@ -216,13 +232,16 @@ pub spec fn works(setup: Setup, attempt: Attempt, amount: Int) -> Bool {
 // counts on the tap and the drain, and `works` only until it needs one that isn't there.
 pub spec fn is_routine(setup: Setup, routine: Routine) -> Bool {
   is_allowed(setup, :pour(routine.scoop, routine.receiver))
-    and (is_allowed(setup, refill(routine)) or (setup.sizes.size == 2 and routine.source is none))
-    and (is_allowed(setup, clearing(routine)) or (setup.sizes.size == 2 and routine.sink is none))
+    and (is_allowed(setup, refill(routine)) or (has_no_spare_jug(setup) and routine.source is none))
+    and (is_allowed(setup, clearing(routine)) or (has_no_spare_jug(setup) and routine.sink is none))
     and routine.source != routine.receiver
     and routine.sink != routine.scoop
 }
 
-// The first `count` moves of a routine.
+spec fn has_no_spare_jug(setup: Setup) -> Bool { setup.sizes.size == 2 }
+
+// The first `count` moves that a routine calls for. If it counts on a tap or a drain that's
+// missing, some of them may not be allowed. `works` rules those out.
 pub spec fn moves_of(setup: Setup, routine: Routine, count: Int) -> [Move] {
   claim result.size == max(count, 0)
   claim if is_routine(setup, routine) and routine.can_refill(setup) and routine.can_clear(setup) {

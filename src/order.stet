@@ -23,7 +23,8 @@ pub fn easy_first(riddles: [Riddle], book: Book) -> List<Riddle> {
   // No riddle comes before an easier one that it could trade with.
   claim every later in 0..result.size {
     every earlier in 0..later {
-      if may_trade(riddles, book, earlier, later) {
+      if trading_group(riddles, book, earlier) is some(group)
+          and trading_group(riddles, book, later) == group {
         length(result[earlier]) <= length(result[later])
       }
     }
@@ -64,14 +65,14 @@ fn sources(riddles: [Riddle], book: Book) -> List<Int> {
 
     weeks = traders(riddles, book, conditions)
     sorted = shortest_first(riddles, weeks)
-    prove every at in sorted { is_trader(riddles, book, conditions, at) }
+    prove every at in sorted { trading_group(riddles, book, at) == conditions }
     spec earlier = from
     place(edit from, weeks, sorted)
     prove every at in 0..from.size {
-      if is_trader(riddles, book, conditions, at) {
-        is_trader(riddles, book, conditions, from[at])
+      if trading_group(riddles, book, at) == conditions {
+        trading_group(riddles, book, from[at]) == conditions
       } else {
-        from[at] == earlier[at] and not is_trader(riddles, book, conditions, from[at])
+        from[at] == earlier[at] and trading_group(riddles, book, from[at]) != conditions
       }
     }
 
@@ -85,7 +86,9 @@ fn sources(riddles: [Riddle], book: Book) -> List<Int> {
 // Returns the positions of the chosen, solvable riddles that have these conditions.
 fn traders(riddles: [Riddle], book: Book, conditions: Conditions) -> List<Int> {
   claim result.strictly_sorted((a, b) => a < b)
-  claim every at: Int { result.has(at) == is_trader(riddles, book, conditions, at) }
+  claim every at: Int {
+    result.has(at) == (trading_group(riddles, book, at) == conditions)
+  }
 
   var weeks = List<Int>()
   for at, found in riddles {
@@ -120,15 +123,17 @@ fn move_count(solvable: Riddle) -> Int {
   solution.moves.size
 }
 
-// Whether both weeks are chosen and solvable, and have the same conditions.
-spec fn may_trade(riddles: [Riddle], book: Book, a: Int, b: Int) -> Bool {
-  is_free(riddles, book, a)
-    and is_free(riddles, book, b)
-    and riddles[a].setup.conditions == riddles[b].setup.conditions
-}
+// The order again, in the terms that the claims use.
 
-spec fn is_free(riddles: [Riddle], book: Book, at: Int) -> Bool {
-  0 <= at < riddles.size and riddles[at].answer is :solved(_) and book.kept(at + 1) is none
+// Two weeks may trade riddles if they're in the same group, and there's one for each of the
+// conditions. A week that's kept or impossible is in none.
+spec fn trading_group(riddles: [Riddle], book: Book, at: Int) -> Conditions? {
+  found = try riddles.get(at)
+  if found.answer is :solved(_) and book.kept(at + 1) is none {
+    found.setup.conditions
+  } else {
+    none
+  }
 }
 
 // Whether the first riddle has fewer moves, or ties and was earlier.
@@ -143,22 +148,20 @@ spec fn length(found: Riddle) -> Int {
   if found.answer is :solved(solution) { solution.moves.size } else { 0 }
 }
 
-spec fn is_trader(riddles: [Riddle], book: Book, conditions: Conditions, at: Int) -> Bool {
-  is_free(riddles, book, at) and riddles[at].setup.conditions == conditions
-}
-
 // Whether each week has its own riddle or one that it may trade for, and no two have the same.
 spec fn are_fair_trades(riddles: [Riddle], book: Book, from: [Int]) -> Bool {
-  from.size == riddles.size
-    and from.all_distinct(at => at)
-    and every at, source in from { source == at or may_trade(riddles, book, at, source) }
+  from.size == riddles.size and from.all_distinct(at => at) and every at, source in from {
+    source == at
+      or (trading_group(riddles, book, at) is some(group)
+        and trading_group(riddles, book, source) == group)
+  }
 }
 
 spec fn is_in_order(riddles: [Riddle], book: Book, from: [Int], conditions: Conditions) -> Bool {
   every later in 0..from.size {
     every earlier in 0..later {
-      if is_trader(riddles, book, conditions, earlier)
-          and is_trader(riddles, book, conditions, later) {
+      if trading_group(riddles, book, earlier) == conditions
+          and trading_group(riddles, book, later) == conditions {
         goes_before(riddles, from[earlier], from[later])
       }
     }

@@ -1,4 +1,6 @@
-// Puts a year's riddles in order, so that they get harder as it goes on.
+// Puts a year's riddles in order, so that they get harder as it goes on. The chosen, solvable
+// riddles that have the same conditions make a group, and each group is sorted by its moves, within
+// the weeks that it already has. Weeks go here by their positions in the list, so week 1 is at 0.
 import ./book { Book }
 import ./jugs { Conditions }
 import ./repeats { apart_both_ways, are_apart, has_no_repeats }
@@ -30,92 +32,94 @@ pub fn easy_first(riddles: [Riddle], book: Book) -> List<Riddle> {
     }
   }
 
-  // Each week gets the riddle that `sources` names, whose claims settle ties too.
-  claim every at, source in sources(riddles, book) { result[at] == riddles[source] }
+  // Each week gets the riddle that `find_sources` names, whose claims settle ties too.
+  claim every at, source in find_sources(riddles, book) { result[at] == riddles[source] }
 
   // If no riddle repeated an earlier one, none does now.
   claim if has_no_repeats(riddles) { has_no_repeats(result) }
 
-  from = sources(riddles, book)
-  proof shuffles(riddles, from)
-  ordered = List.filled_by(riddles.size, at => riddles[from[at]])
-  prove identical(ordered[..], from.map(at => riddles[at]))
-  prove if has_no_repeats(riddles) { has_no_repeats(ordered) } by {
-    prove every later in 0..from.size {
-      every earlier in 0..later { are_apart(ordered[earlier], ordered[later]) }
-    } by {
-      if from[later] < from[earlier] { apart_both_ways(ordered[later], ordered[earlier]) }
-    }
-  }
-
-  ordered
+  sources = find_sources(riddles, book)
+  proof picks_each_riddle_once(riddles, sources)
+  proof picks_no_repeats(riddles, sources)
+  sources.map(at => riddles[at])
 }
 
-// Returns, for each week's position, the position that its new riddle comes from.
-fn sources(riddles: [Riddle], book: Book) -> List<Int> {
+// Returns, for each position, the position that its new riddle comes from.
+fn find_sources(riddles: [Riddle], book: Book) -> List<Int> {
   claim are_fair_trades(riddles, book, result)
 
   // The fewest moves come first, and riddles that tie stay in the order that they had.
-  claim every conditions: Conditions { is_in_order(riddles, book, result, conditions) }
+  claim every group: Conditions { is_in_order(riddles, book, result, group) }
 
-  var from = List.filled_by(riddles.size, at => at)
-  for done, conditions in Conditions.all {
-    invariant are_fair_trades(riddles, book, from)
-    invariant every before in Conditions.all[..done] { is_in_order(riddles, book, from, before) }
+  var sources = List.filled_by(riddles.size, at => at)
+  for done, group in Conditions.all {
+    invariant are_fair_trades(riddles, book, sources)
+    invariant every before in Conditions.all[..done] { is_in_order(riddles, book, sources, before) }
 
-    weeks = traders(riddles, book, conditions)
-    sorted = shortest_first(riddles, weeks)
-    prove every at in sorted { trading_group(riddles, book, at) == conditions }
-    spec earlier = from
-    place(edit from, weeks, sorted)
-    prove every at in 0..from.size {
-      if trading_group(riddles, book, at) == conditions {
-        trading_group(riddles, book, from[at]) == conditions
+    positions = group_positions(riddles, book, group)
+    sorted = shortest_first(riddles, positions)
+
+    // Sorting brings in nothing from outside the group.
+    prove every at in sorted { trading_group(riddles, book, at) == group }
+
+    spec old_sources = sources
+    place(edit sources, positions, sorted)
+
+    // The group trades only within itself, so the trades are fair and other groups stay in order.
+    prove every at in 0..sources.size {
+      if trading_group(riddles, book, at) == group {
+        trading_group(riddles, book, sources[at]) == group
       } else {
-        from[at] == earlier[at] and trading_group(riddles, book, from[at]) != conditions
+        sources[at] == old_sources[at] and trading_group(riddles, book, sources[at]) != group
       }
     }
 
-    prove is_in_order(riddles, book, from, conditions)
-    prove from.all_distinct(at => at)
+    // The positions rise, so a later one got a later item of `sorted`.
+    prove is_in_order(riddles, book, sources, group)
+
+    // No source comes twice inside the group or outside it, and none is on both sides.
+    prove sources.all_distinct(at => at)
   }
 
-  from
+  sources
 }
 
-// Returns the positions of the chosen, solvable riddles that have these conditions.
-fn traders(riddles: [Riddle], book: Book, conditions: Conditions) -> List<Int> {
+// Returns the positions of the chosen, solvable riddles that have the group's conditions.
+fn group_positions(riddles: [Riddle], book: Book, group: Conditions) -> List<Int> {
   claim result.strictly_sorted((a, b) => a < b)
   claim every at: Int {
-    result.has(at) == (trading_group(riddles, book, at) == conditions)
+    result.has(at) == (trading_group(riddles, book, at) == group)
   }
 
-  var weeks = List<Int>()
+  var positions = List<Int>()
   for at, found in riddles {
     if found.is_impossible() or book.kept(at + 1) is not none { continue }
-    if found.setup.conditions == conditions { weeks.push(at) }
+    if found.setup.conditions == group { positions.push(at) }
   }
 
-  weeks
+  positions
 }
 
-fn shortest_first(riddles: [Riddle], weeks: [Int]) -> List<Int> {
-  proved require weeks.strictly_sorted((a, b) => a < b)
-  proved require every at in weeks { 0 <= at < riddles.size and riddles[at].answer is :solved(_) }
-  claim is_permutation(result, weeks)
+fn shortest_first(riddles: [Riddle], positions: [Int]) -> List<Int> {
+  proved require positions.strictly_sorted((a, b) => a < b)
+  proved require every at in positions {
+    0 <= at < riddles.size and riddles[at].answer is :solved(_)
+  }
+
+  claim is_permutation(result, positions)
   claim result.strictly_sorted((a, b) => goes_before(riddles, a, b))
 
-  weeks.sorted_by(at => (move_count(riddles[at]), at))
+  positions.sorted_by(at => (move_count(riddles[at]), at))
 }
 
-fn place(edit from: List<Int>, weeks: [Int], sorted: [Int]) {
-  proved require weeks.strictly_sorted((a, b) => a < b) and sorted.size == weeks.size
-  proved require every at in weeks { 0 <= at < from.size }
-  claim from.size == old from.size
-  claim every rank, at in weeks { from[at] == sorted[rank] }
-  claim every at in 0..from.size { weeks.has(at) or from[at] == (old from)[at] }
+fn place(edit sources: List<Int>, positions: [Int], sorted: [Int]) {
+  proved require positions.strictly_sorted((a, b) => a < b) and sorted.size == positions.size
+  proved require every at in positions { 0 <= at < sources.size }
+  claim sources.size == old sources.size
+  claim every rank, at in positions { sources[at] == sorted[rank] }
+  claim every at in 0..sources.size { positions.has(at) or sources[at] == (old sources)[at] }
 
-  for rank, at in weeks { from[at] = sorted[rank] }
+  for rank, at in positions { sources[at] = sorted[rank] }
 }
 
 fn move_count(solvable: Riddle) -> Int {
@@ -125,8 +129,8 @@ fn move_count(solvable: Riddle) -> Int {
 
 // The order again, in the terms that the claims use.
 
-// Two weeks may trade riddles if they're in the same group, and there's one for each of the
-// conditions. A week that's kept or impossible is in none.
+// Two weeks may trade riddles if they're in the same group, which is named by their conditions. A
+// week that's kept or impossible is in none.
 spec fn trading_group(riddles: [Riddle], book: Book, at: Int) -> Conditions? {
   found = try riddles.get(at)
   if found.answer is :solved(_) and book.kept(at + 1) is none {
@@ -149,43 +153,65 @@ spec fn length(found: Riddle) -> Int {
 }
 
 // Whether each week has its own riddle or one that it may trade for, and no two have the same.
-spec fn are_fair_trades(riddles: [Riddle], book: Book, from: [Int]) -> Bool {
-  from.size == riddles.size and from.all_distinct(at => at) and every at, source in from {
+spec fn are_fair_trades(riddles: [Riddle], book: Book, sources: [Int]) -> Bool {
+  sources.size == riddles.size and sources.all_distinct(at => at) and every at, source in sources {
     source == at
       or (trading_group(riddles, book, at) is some(group)
         and trading_group(riddles, book, source) == group)
   }
 }
 
-spec fn is_in_order(riddles: [Riddle], book: Book, from: [Int], conditions: Conditions) -> Bool {
-  every later in 0..from.size {
+spec fn is_in_order(riddles: [Riddle], book: Book, sources: [Int], group: Conditions) -> Bool {
+  every later in 0..sources.size {
     every earlier in 0..later {
-      if trading_group(riddles, book, earlier) == conditions
-          and trading_group(riddles, book, later) == conditions {
-        goes_before(riddles, from[earlier], from[later])
+      if trading_group(riddles, book, earlier) == group
+          and trading_group(riddles, book, later) == group {
+        goes_before(riddles, sources[earlier], sources[later])
       }
     }
   }
 }
 
-proof fn shuffles(riddles: [Riddle], from: [Int]) {
-  require from.size == riddles.size, from.all_distinct(at => at)
-  require every at in from { 0 <= at < riddles.size }
-  claim is_permutation(from.map(at => riddles[at]), riddles)
+// The rest is only for the proof.
+
+proof fn picks_no_repeats(riddles: [Riddle], sources: [Int]) {
+  require sources.all_distinct(at => at), every at in sources { 0 <= at < riddles.size }
+  claim if has_no_repeats(riddles) { has_no_repeats(sources.map(at => riddles[at])) }
+
+  if not has_no_repeats(riddles) { return }
+
+  // Two riddles may have changed places, but they're apart whichever comes first.
+  prove every later in 0..sources.size {
+    every earlier in 0..later {
+      are_apart(riddles[sources[earlier]], riddles[sources[later]])
+    }
+  } by {
+    if sources[later] < sources[earlier] {
+      apart_both_ways(riddles[sources[later]], riddles[sources[earlier]])
+    }
+  }
+}
+
+proof fn picks_each_riddle_once(riddles: [Riddle], sources: [Int]) {
+  require sources.size == riddles.size, sources.all_distinct(at => at)
+  require every at in sources { 0 <= at < riddles.size }
+  claim is_permutation(sources.map(at => riddles[at]), riddles)
 
   spec positions = range_list(0, riddles.size)
-  pigeonhole_in_range(from, at => at, 0, riddles.size)
-  prove every at in positions { from.has(at) }
-  prove every at in from + positions { from.count_of(at) == 1 and positions.count_of(at) == 1 } by {
-    occurs_once(from, at)
+  pigeonhole_in_range(sources, at => at, 0, riddles.size)
+  prove every at in positions { sources.has(at) }
+  prove every at in sources + positions {
+    sources.count_of(at) == 1 and positions.count_of(at) == 1
+  } by {
+    occurs_once(sources, at)
     occurs_once(positions, at)
   }
 
-  // So `from` is just the positions in another order.
-  prove is_permutation(from, positions)
+  // So `sources` is just the positions in another order.
+  prove is_permutation(sources, positions)
 
   // Rearranging the positions rearranges the riddles that are at them.
-  permutation_map(from, positions, at => riddles[at])
+  permutation_map(sources, positions, at => riddles[at])
   prove positions.map(at => riddles[at]) == riddles
 }
 

@@ -4,14 +4,13 @@ and picture. The arguments, if any, are pairs of a year and a seed."""
 import datetime
 import itertools
 import math
-import os
 import re
-import subprocess
 import sys
 from fractions import Fraction
 
 import pictures
 from pictures import BLUE, DEEP_BLUE, GOLD, GRAY, OUTSIDE, RED, Badge
+from program import output_of, week_name, write_kept_book
 
 
 def numbers(text):
@@ -260,16 +259,15 @@ def check_mix(riddles, impossible_weeks, kept):
 
 def check_calendar(year, seed, kept={}):
     """`kept` has a line without its week for each week that a book is to keep."""
-    command = [os.environ["PROGRAM"], str(year), f"--seed={seed}"]
+    arguments = [year, f"--seed={seed}"]
     if kept:
-        with open("kept.txt", "w") as book:
-            book.writelines(f"{year:04}-W{number:02} {line}\n" for number, line in kept.items())
-        command += ["--book", "kept.txt"]
-    printed = subprocess.check_output(command + ["--answers", "--out", "pictures"], text=True)
+        write_kept_book("kept.txt", year, kept)
+        arguments += ["--book", "kept.txt"]
+    printed = output_of(*arguments, "--answers", "--out", "pictures")
     rules, *weeks = printed.split("\nWeek ")
     assert len(weeks) == datetime.date(year, 12, 28).isocalendar()[1]
     questions = [week.split("\n\n")[0] + "\n" for week in weeks]
-    assert subprocess.check_output(command, text=True) == "\nWeek ".join([rules, *questions])
+    assert output_of(*arguments) == "\nWeek ".join([rules, *questions])
 
     riddles, impossible_weeks, gists = [], [], []
     for number, week in enumerate(weeks, 1):
@@ -282,7 +280,7 @@ def check_calendar(year, seed, kept={}):
         riddle = Riddle(question)
         riddles.append(riddle)
 
-        name = f"pictures/{year:04}-W{number:02}"
+        name = f"pictures/{week_name(year, number)}"
         card, key = pictures.read(f"{name}-riddle.svg"), pictures.read(f"{name}-key.svg")
         check_card(riddle, card, opening("Riddle", heading, riddle, question), one_line(rules))
         verdict, explanation = answer.split(". ", 1)
@@ -297,8 +295,8 @@ def check_calendar(year, seed, kept={}):
             gists.append(gist(riddle, table[0]))
 
     check_mix(riddles, impossible_weeks, kept)
-    assert subprocess.check_output(command + ["--list"], text=True).splitlines() == [
-        f"{year:04}-W{number:02} {riddle.line()}" for number, riddle in enumerate(riddles, 1)]
+    assert output_of(*arguments, "--list").splitlines() == [
+        f"{week_name(year, number)} {riddle.line()}" for number, riddle in enumerate(riddles, 1)]
 
 
 if __name__ == "__main__":

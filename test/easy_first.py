@@ -1,14 +1,9 @@
 #!/usr/bin/env python3
 """Compares calendars with and without --easy-first, by their printed words and their pictures."""
-import filecmp
-import os
 import re
-import subprocess
 from pathlib import Path
 
-
-def output_of(*arguments):
-    return subprocess.check_output([os.environ["PROGRAM"], *map(str, arguments)], text=True)
+from program import check_same_pictures, output_of, write_kept_book
 
 
 def expected_sources(conditions, moves, kept):
@@ -25,7 +20,7 @@ def expected_sources(conditions, moves, kept):
 def check(year, seed, kept={}):
     """`kept` has a line without its week for each week that a book is to keep."""
     print(f"checking {year}, with seed {seed}")
-    Path("kept.txt").write_text("".join(f"{year:04}-W{n:02} {line}\n" for n, line in kept.items()))
+    write_kept_book("kept.txt", year, kept)
     plain = [year, f"--seed={seed}", "--book=kept.txt"]
     names, lines = zip(*(row.split(" ", 1) for row in output_of(*plain, "--list").splitlines()))
     rules, *weeks = output_of(*plain, "--answers").split("\nWeek ")
@@ -45,9 +40,7 @@ def check(year, seed, kept={}):
     # just those of each riddle in its new week.
     Path("list.txt").write_text(listed)
     assert output_of(year, "--book=list.txt", "--answers", f"--out={year}/remade") == printed
-    pictures = sorted(os.listdir(f"{year}/easy"))
-    assert pictures == [f"{name}-{side}.svg" for name in names for side in ("key", "riddle")]
-    assert filecmp.cmpfiles(f"{year}/easy", f"{year}/remade", pictures, shallow=False)[0] == pictures
+    check_same_pictures(f"{year}/easy", f"{year}/remade", year, len(weeks))
 
 
 check(2027, 0)

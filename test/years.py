@@ -1,23 +1,11 @@
 #!/usr/bin/env python3
 """Makes year after year from one book, as README.md says to, until the book is used up."""
-import filecmp
 import itertools
 import os
 import random
-import subprocess
 
 import audit
-
-
-def run(*arguments):
-    command = [os.environ["PROGRAM"], *map(str, arguments)]
-    return subprocess.run(command, capture_output=True, text=True)
-
-
-def output_of(*arguments):
-    result = run(*arguments)
-    assert result.returncode == 0, result.stderr
-    return result.stdout
+from program import check_same_pictures, output_of, run
 
 
 def scrambled(line):
@@ -32,9 +20,7 @@ def check_list_remakes_its_year():
         book.write("\n".join(lines) + "\n")
     assert (output_of(2026, "--seed=1", "--answers", "--out=first")
             == output_of(2026, "--seed=2", "--answers", "--out=second", "--book=list.txt"))
-    names = os.listdir("first")
-    assert len(names) == 2 * 53
-    assert filecmp.cmpfiles("first", "second", names, shallow=False)[0] == names
+    check_same_pictures("first", "second", 2026, 53)
 
 
 def check_years_never_repeat():

@@ -9,20 +9,10 @@ import sys
 from fractions import Fraction
 
 import pictures
+import printout
 from pictures import BLUE, DEEP_BLUE, GOLD, GRAY, OUTSIDE, RED, Badge
+from printout import between, numbers, one_line
 from program import output_of, week_name, write_kept_book
-
-
-def numbers(text):
-    return [int(digits) for digits in re.findall(r"\d+", text)]
-
-
-def between(text, before, after):
-    return text.split(before, 1)[1].split(after, 1)[0]
-
-
-def one_line(text):
-    return " ".join(text.split())
 
 
 class Riddle:
@@ -263,18 +253,14 @@ def check_calendar(year, seed, kept={}):
     if kept:
         write_kept_book("kept.txt", year, kept)
         arguments += ["--book", "kept.txt"]
-    printed = output_of(*arguments, "--answers", "--out", "pictures")
-    rules, *weeks = printed.split("\nWeek ")
+    rules, weeks = printout.split(output_of(*arguments, "--answers", "--out", "pictures"))
     assert len(weeks) == datetime.date(year, 12, 28).isocalendar()[1]
-    questions = [week.split("\n\n")[0] + "\n" for week in weeks]
-    assert output_of(*arguments) == "\nWeek ".join([rules, *questions])
+    assert output_of(*arguments) == printout.join(rules, [week.without_answer() for week in weeks])
 
     riddles, impossible_weeks, gists = [], [], []
     for number, week in enumerate(weeks, 1):
         print(f"checking week {number} of {year}, with seed {seed}")
-        heading, rest = f"Week {week}".split("\n", 1)
-        question, answer, *table = rest.split("\n\n")
-        question, answer = one_line(question), one_line(answer)
+        heading, question, answer = week.heading, week.question(), week.answer()
         monday = datetime.date.fromisocalendar(year, number, 1)
         assert heading == f"Week {number} of {year}, from Monday, {monday:%B} {monday.day}"
         riddle = Riddle(question)
@@ -286,13 +272,13 @@ def check_calendar(year, seed, kept={}):
         verdict, explanation = answer.split(". ", 1)
         assert " ".join(key.texts()).startswith(opening("Key", heading, riddle, question))
         assert f"{verdict}." in key.texts() and explanation in " ".join(key.texts())
-        if answer.startswith("It can't be done."):
+        if week.is_impossible():
             impossible_weeks.append(number)
             check_impossible(riddle, answer, key)
         else:
-            check_solution(riddle, answer, table[0], key, number in kept)
-            assert gist(riddle, table[0]) not in gists, "an earlier week has the same answer"
-            gists.append(gist(riddle, table[0]))
+            check_solution(riddle, answer, week.table(), key, number in kept)
+            assert gist(riddle, week.table()) not in gists, "an earlier week has the same answer"
+            gists.append(gist(riddle, week.table()))
 
     check_mix(riddles, impossible_weeks, kept)
     assert output_of(*arguments, "--list").splitlines() == [

@@ -1,8 +1,8 @@
 #!/usr/bin/env python3
 """Compares calendars with and without --easy-first, by their printed words and their pictures."""
-import re
 from pathlib import Path
 
+import printout
 from program import check_same_pictures, output_of, write_kept_book
 
 
@@ -23,18 +23,16 @@ def check(year, seed, kept={}):
     write_kept_book("kept.txt", year, kept)
     plain = [year, f"--seed={seed}", "--book=kept.txt"]
     names, lines = zip(*(row.split(" ", 1) for row in output_of(*plain, "--list").splitlines()))
-    rules, *weeks = output_of(*plain, "--answers").split("\nWeek ")
-    headings, bodies = zip(*(week.split("\n", 1) for week in weeks))
-    moves = [int(found[1]) if (found := re.search(r"It takes (\d+)", body)) else None
-             for body in bodies]
+    rules, weeks = printout.split(output_of(*plain, "--answers"))
+    moves = [week.move_count() for week in weeks]
     sources = expected_sources([line.split()[-1] for line in lines], moves, kept)
     assert sources != sorted(sources), "this year would show nothing"
 
     listed = output_of(*plain, "--easy-first", "--list")
     assert listed.splitlines() == [f"{name} {lines[at]}" for name, at in zip(names, sources)]
     printed = output_of(*plain, "--easy-first", "--answers", f"--out={year}/easy")
-    assert printed == "\nWeek ".join(
-        [rules, *(f"{heading}\n{bodies[at]}" for heading, at in zip(headings, sources))])
+    assert printed == printout.join(
+        rules, [printout.Week(week.heading, weeks[at].body) for week, at in zip(weeks, sources)])
 
     # The list, given as the book, makes the same year without the option. So the pictures are
     # just those of each riddle in its new week.

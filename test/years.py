@@ -5,6 +5,7 @@ import os
 import random
 
 import audit
+import printout
 from program import check_same_pictures, output_of, run
 
 
@@ -31,14 +32,14 @@ def check_years_never_repeat():
         print(f"checking {year}")
         with open("book.txt", "a") as book:
             book.write(listed.stdout)
-        for week in output_of(year, "--book=book.txt", "--answers").split("\nWeek ")[1:]:
-            question, _, *table = week.split("\n\n")
-            riddle = audit.Riddle(audit.one_line(question))
+        _, weeks = printout.split(output_of(year, "--book=book.txt", "--answers"))
+        for week in weeks:
+            riddle = audit.Riddle(week.question())
             assert audit.shape(riddle.sizes) not in shapes, "the book has these jugs"
             shapes.add(audit.shape(riddle.sizes))
-            if table:
-                assert audit.gist(riddle, table[0]) not in gists, "the book has this answer"
-                gists.append(audit.gist(riddle, table[0]))
+            if not week.is_impossible():
+                assert audit.gist(riddle, week.table()) not in gists, "the book has this answer"
+                gists.append(audit.gist(riddle, week.table()))
         year += 1
 
     assert listed.returncode == 1 and listed.stdout == "" and "no new riddle" in listed.stderr

@@ -7,10 +7,10 @@ import xml.etree.ElementTree as ElementTree
 from collections import namedtuple
 
 import font
+from solver import OUTSIDE
 
 INK, GRAY, RED = "#24323f", "#6b7680", "#c2432e"
 BLUE, DEEP_BLUE, GOLD = "#62b6e2", "#17638f", "#f4b73f"
-OUTSIDE = None  # Water comes from here through the tap, and goes here down the drain.
 
 Point = namedtuple("Point", "x y")
 Jug = namedtuple("Jug", "left right rim floor size level color labels")

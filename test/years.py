@@ -4,9 +4,9 @@ import itertools
 import os
 import random
 
-import audit
 import printout
 from program import check_same_pictures, output_of, run
+from solver import Riddle, gist, shape
 
 
 def scrambled(line):
@@ -34,12 +34,12 @@ def check_years_never_repeat():
             book.write(listed.stdout)
         _, weeks = printout.split(output_of(year, "--book=book.txt", "--answers"))
         for week in weeks:
-            riddle = audit.Riddle(week.question())
-            assert audit.shape(riddle.sizes) not in shapes, "the book has these jugs"
-            shapes.add(audit.shape(riddle.sizes))
+            riddle = Riddle(week.question())
+            assert shape(riddle.sizes) not in shapes, "the book has these jugs"
+            shapes.add(shape(riddle.sizes))
             if not week.is_impossible():
-                assert audit.gist(riddle, week.table()) not in gists, "the book has this answer"
-                gists.append(audit.gist(riddle, week.table()))
+                assert gist(riddle, week.table()) not in gists, "the book has this answer"
+                gists.append(gist(riddle, week.table()))
         year += 1
 
     assert listed.returncode == 1 and listed.stdout == "" and "no new riddle" in listed.stderr

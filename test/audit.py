@@ -5,6 +5,7 @@ import datetime
 import math
 import re
 import sys
+from collections import namedtuple
 
 import pictures
 import printout
@@ -12,6 +13,8 @@ from pictures import BLUE, DEEP_BLUE, GOLD, GRAY, RED, Badge
 from printout import between, numbers, one_line
 from program import output_of, week_name, write_kept_book
 from solver import OUTSIDE, Riddle, gist, shape
+
+Step = namedtuple("Step", "caption move levels")
 
 
 def levels_in(scene, riddle, wanted=None):
@@ -62,49 +65,69 @@ def check_short_account(riddle, account, routine_length):
             *map(riddle.sizes.index, (scoop, receiver)), OUTSIDE, OUTSIDE, refills_first)
 
 
-def check_solution(riddle, answer, table, key, is_kept):
-    fewest, _ = riddle.explore()
-    stated = numbers(answer)[0]
-    assert answer.startswith(f"It takes {in_moves(stated)}, and no fewer will do.")
-    history, captions, moves = [riddle.start], ["Start"], [None]
-    header, start, *rows = [re.split(r" {2,}", row.strip()) for row in table.splitlines()]
-    assert header == [f"{size} L" for size in riddle.sizes]
-    assert start == ["Start", *map(str, riddle.start)]
-    for count, (_, words, *levels) in enumerate(rows, 1):
-        moves.append(riddle.move(words))
-        history.append(riddle.pour(history[-1], *moves[-1]))
-        assert history[-1] == tuple(map(int, levels))
-        captions.append(f"{count}. {words}")
-    assert [" ".join(row[:2]) for row in rows] == captions[1:]
-    assert riddle.target in history[-1]
-    assert stated == len(history) - 1 == fewest[riddle.target]
-    assert is_kept or 5 <= stated <= 11
+def check_full_account(riddle, account, routine_length, refills_first):
+    parts = re.search(r"pouring (.*?) into (.*?), refill (.*?) whenever .* second (.*)", account)
+    assert routine_length == riddle.routine_length(*map(riddle.jug, parts.groups()), refills_first)
+    turn = "first" if refills_first else "last"
+    assert account.endswith(f"If both are due at once, the refill comes {turn}.")
 
-    panels = key.panels()
-    assert [levels_in(panel, riddle, riddle.target) for panel in panels] == history
-    assert [panel.texts()[0] for panel in panels] == captions
-    assert [panel.flow(max(riddle.sizes)) for panel in panels] == moves
 
+def check_routine(riddle, answer):
+    """Returns the best routine's number of moves, which is infinite if none gets there."""
     first, last = (riddle.best_routine_length(refills_first) for refills_first in (True, False))
-    if is_kept and first == last == math.inf:
+    if first == last == math.inf:
         assert answer.endswith("will do. The obvious routine never gets there.")
-        assert key.bars() == []
-        return
+        return math.inf
 
     routine_length = numbers(answer)[1]
     assert f"The obvious routine takes {in_moves(routine_length)} at best" in answer
     assert routine_length == min(first, last), "the stated count isn't the best routine's"
-    assert is_kept or routine_length >= 2 * stated
     account = answer.split(" at best: ")[1]
     if len(riddle.sizes) == 2 and not (riddle.has_tap and riddle.may_waste):
         check_short_account(riddle, account, routine_length)
     else:
-        parts = re.search(r"pouring (.*?) into (.*?), refill (.*?) whenever .* second (.*)", account)
-        assert routine_length == riddle.routine_length(*map(riddle.jug, parts.groups()), first < last)
-        turn = "first" if first < last else "last"
-        assert account.endswith(f"If both are due at once, the refill comes {turn}.")
-    assert key.bars() == [("This answer", stated, in_moves(stated)),
-                          ("Obvious routine", routine_length, in_moves(routine_length))]
+        check_full_account(riddle, account, routine_length, refills_first=first < last)
+    return routine_length
+
+
+def check_table(riddle, table):
+    """Plays the table's moves, and returns a Step for the start and for each of them."""
+    header, start, *rows = [re.split(r" {2,}", row.strip()) for row in table.splitlines()]
+    assert header == [f"{size} L" for size in riddle.sizes]
+    assert start == ["Start", *map(str, riddle.start)]
+    steps = [Step("Start", None, riddle.start)]
+    for count, (label, words, *printed_levels) in enumerate(rows, 1):
+        move = riddle.move(words)
+        levels = riddle.pour(steps[-1].levels, *move)
+        assert label == f"{count}." and levels == tuple(map(int, printed_levels))
+        steps.append(Step(f"{count}. {words}", move, levels))
+    assert riddle.target in steps[-1].levels
+    return steps
+
+
+def check_panels(riddle, key, steps):
+    assert steps == [Step(panel.texts()[0], panel.flow(max(riddle.sizes)),
+                          levels_in(panel, riddle, riddle.target)) for panel in key.panels()]
+
+
+def check_blocks(key, move_count, routine_length):
+    if routine_length == math.inf:
+        assert key.bars() == []
+    else:
+        assert key.bars() == [("This answer", move_count, in_moves(move_count)),
+                              ("Obvious routine", routine_length, in_moves(routine_length))]
+
+
+def check_solution(riddle, week, key, is_kept):
+    fewest, _ = riddle.explore()
+    stated = week.move_count()
+    assert week.answer().startswith(f"It takes {in_moves(stated)}, and no fewer will do.")
+    steps = check_table(riddle, week.table())
+    assert stated == len(steps) - 1 == fewest[riddle.target]
+    routine_length = check_routine(riddle, week.answer())
+    assert is_kept or (5 <= stated <= 11 and 2 * stated <= routine_length < math.inf)
+    check_panels(riddle, key, steps)
+    check_blocks(key, stated, routine_length)
 
 
 def check_impossible(riddle, answer, key):
@@ -186,7 +209,7 @@ def check_calendar(year, seed, kept={}):
             impossible_weeks.append(number)
             check_impossible(riddle, answer, key)
         else:
-            check_solution(riddle, answer, week.table(), key, number in kept)
+            check_solution(riddle, week, key, number in kept)
             assert gist(riddle, week.table()) not in gists, "an earlier week has the same answer"
             gists.append(gist(riddle, week.table()))
 

@@ -1,8 +1,8 @@
 #!/usr/bin/env python3
 """Audits calendars in which a book keeps some weeks, with riddles at the edges of what it allows."""
-import audit
+from checks import check_calendar
 
-audit.check_calendar(2026, 0, {
+check_calendar(2026, 0, {
     1: "1 from 3 2 sealed",  # the smallest jugs, and one move
     2: "12 from 24 23 tap+drain",  # 44 moves
     3: "23 from 24 21 2 tap",  # a routine of 45 moves
@@ -20,6 +20,6 @@ audit.check_calendar(2026, 0, {
 
 # The first quarter has no room for an impossible week, and the second has just week 25.
 weeks = [*range(2, 13), *range(15, 25)]
-audit.check_calendar(1, 7, {
+check_calendar(1, 7, {
     number: f"{size - 3} from {size} 3 sealed" for number, size in zip(weeks, range(4, 25))
 })

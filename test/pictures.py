@@ -1,5 +1,5 @@
-"""Reads an SVG picture for audit.py as a person would: by where each shape ends up on the page, and
-not by its place in the file."""
+"""Reads an SVG picture for the audit as a person would: by where each shape ends up on the page,
+and not by its place in the file."""
 import itertools
 import math
 import re

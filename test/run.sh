@@ -18,18 +18,14 @@ code=0
 test "$code" = 1
 grep -q 'the output is incomplete' err
 
-# A picture can't be saved where there's a folder.
-for picture in riddle key; do
-  mkdir -p "$picture/2027-W03-$picture.svg/inside"
-  code=0
-  "$PROGRAM" 2027 --week 3 --out "$picture" > out 2> err || code=$?
-  test "$code" = 1
-  grep -q "2027-W03-$picture.svg" err
-done
+full_folder() { mkdir -p "$1/inside"; }
+empty_folder() { mkdir "$1"; }
+symbolic_link() { ln -s other "$1"; }
 
-# Nor is an empty folder or a link cleared away to make room, and the week's other picture stays.
+# A folder or a link in a picture's place fails the save, and is named. It isn't cleared away to make
+# room, and the week's other picture stays.
 for picture in riddle key; do
-  for obstacle in mkdir "ln -s other"; do
+  for obstacle in full_folder empty_folder symbolic_link; do
     rm -rf blocked
     "$PROGRAM" 2027 --week 3 --out blocked > out
     rm "blocked/2027-W03-$picture.svg"
@@ -38,6 +34,7 @@ for picture in riddle key; do
     code=0
     "$PROGRAM" 2027 --seed 5 --week 3 --out blocked > out 2> err || code=$?
     test "$code" = 1
+    grep -q "2027-W03-$picture.svg" err
     ls -Ai blocked | cmp before -
   done
 done

@@ -123,6 +123,19 @@ test "an empty book changes nothing, and nor does a comment that isn't UTF-8" wi
   })
 }
 
+test "a byte-order mark and extra spaces and tabs are fine" with scenarios {
+  with_tool(() => {
+    write_file("book.txt", "\u{feff}  # New Year\n\t2026-W01  4\tfrom 3 5 tap+drain \n")
+    expect week_in("2026 --book book.txt --week 1") == """
+      Week 1 of 2026, from Monday, December 29
+      You have unmarked jugs that hold 5 and 3 liters. They start empty. You may
+      fill them at a tap, and empty them down a drain. Get exactly 4 liters into
+      one jug in as few moves as you can, or show that it can't be done.
+
+      """
+  })
+}
+
 test "a book's lines may end in CR alone, or in a mix" with scenarios {
   with_tool(() => {
     write_file("book.txt", "# Our book\r2027-W10 4 from 3 8 5 sealed\r")
@@ -147,6 +160,9 @@ test "a book whose last line has no ending is refused" with scenarios {
 
 test "a refusal says why, and names the line" with scenarios {
   with_tool(() => {
+    same_jugs = "2027-W02 4 from 8 5 3 sealed\n2027-W30 2 from 6 10 16 tap\n"
+    expect refusal_of("2027", same_jugs, 2)
+      == "jugs: line 2 of the book: 2027-W02 already has these jugs, scaled or not\n"
     same_answer = "2027-W37 22 from 24 14 3 tap\n# Much the same\n2027-W05 22 from 23 14 3 tap\n"
     expect refusal_of("2027", same_answer, 2)
       == "jugs: line 3 of the book: 2027-W37 already has this answer, scaled or not\n"
@@ -223,6 +239,24 @@ test "a kept riddle may take one move, and repeat other lines" with scenarios {
                       5 L  2 L
           Start         0    0
       1.  Fill the 5    5    0
+
+      """
+  })
+}
+
+test "a kept riddle may be impossible" with scenarios {
+  with_tool(() => {
+    write_file("book.txt", "2027-W06 6 from 12 9 7 sealed\n")
+    expect week_in("2027 --book book.txt --week 6 --answers") == """
+      Week 6 of 2027, from Monday, February 8
+      You have unmarked jugs that hold 12, 9 and 7 liters. The 12-liter jug is
+      full, and the others are empty. There's no tap, and you mustn't waste a
+      drop. Get exactly 6 liters into one jug in as few moves as you can, or show
+      that it can't be done.
+
+      It can't be done. Whatever you do, the water can only reach 25 different
+      sets of levels, and none of them has 6 liters in a jug. The jugs can measure
+      only 1 to 5 and 7 to 12 liters.
 
       """
   })

@@ -283,6 +283,14 @@ test "--easy-first leaves a kept week its riddle" with scenarios {
   })
 }
 
+test "even a kept riddle of 44 moves stays in week 1" with scenarios {
+  with_tool(() => {
+    write_file("book.txt", "2027-W01 12 from 23 24 tap+drain\n")
+    run = run_command("2027 --book book.txt --easy-first --week 1 --list")
+    expect run.exit_code == 0 and run.stdout == "2027-W01 12 from 24 23 tap+drain\n"
+  })
+}
+
 test "a run fails in the same way with --easy-first" with scenarios {
   set_time_limit(120s)
   with_tool(() => {

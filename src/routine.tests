@@ -225,3 +225,26 @@ test "with two jugs and no tap or drain, the routine is one pour" with scenarios
       """
   })
 }
+
+test "a kept riddle's answer says when no routine gets there" with scenarios {
+  with_tool(() => {
+    write_file("book.txt", "2027-W05 7 from 9 4 3 tap\n")
+    expect week_in("2027 --book book.txt --week 5 --answers") == """
+      Week 5 of 2027, from Monday, February 1
+      You have unmarked jugs that hold 9, 4 and 3 liters. They start empty. You
+      may fill them at a tap, but you mustn't waste a drop. Get exactly 7 liters
+      into one jug in as few moves as you can, or show that it can't be done.
+
+      It takes 4 moves, and no fewer will do. The obvious routine never gets
+      there.
+
+                                 9 L  4 L  3 L
+          Start                    0    0    0
+      1.  Fill the 4               0    4    0
+      2.  Pour the 4 into the 9    4    0    0
+      3.  Fill the 3               4    0    3
+      4.  Pour the 3 into the 9    7    0    0
+
+      """
+  })
+}

@@ -31,10 +31,11 @@ test "an old picture is replaced, and other files are left alone" with scenarios
 
 test "a picture is never saved over the book" with scenarios {
   with_tool(() => {
-    write_file("pictures/2027-W02-key.svg", list_of_2027)
+    book_text = each(list_of_2027, "rejected 4 from 8 5 3 sealed\n")
+    write_file("pictures/2027-W02-key.svg", book_text)
     run = run_command("2027 --book pictures/2027-W02-key.svg --out pictures")
     expect run.exit_code == 2 and run.stdout == "" and run.stderr.contains("replace the book")
-    expect read_file("pictures/2027-W02-key.svg") == list_of_2027
+    expect read_file("pictures/2027-W02-key.svg") == book_text
     expect read_file("pictures/2027-W01-riddle.svg") is none
   })
 }

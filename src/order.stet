@@ -39,9 +39,13 @@ pub fn easy_first(riddles: [Riddle], book: Book) -> List<Riddle> {
   claim if has_no_repeats(riddles) { has_no_repeats(result) }
 
   sources = find_sources(riddles, book)
+  ordered = List.filled_by(riddles.size, at => riddles[sources[at]])
+
+  // This is the list that the two lemmas are about.
+  prove identical(ordered[..], sources.map(at => riddles[at]))
   proof picks_each_riddle_once(riddles, sources)
   proof picks_no_repeats(riddles, sources)
-  sources.map(at => riddles[at])
+  ordered
 }
 
 // Returns, for each position, the position that its new riddle comes from.
